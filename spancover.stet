@@ -16,6 +16,25 @@ Range is Shown {
 // A range that's on offer. Its whole cost is paid however little of it is used.
 pub data Span { start: Int, end: Int, cost: Int }
 
+// Something that's enough by itself to prevent a cover.
+pub type Obstacle =
+  // No span has any of this part of the target.
+  | gap(Range)
+  | short_handover(ShortHandover)
+
+// Two spans that meet, but share less than the required overlap, where no span extends past both
+// ends of what they share. `shared` is empty if they only touch.
+pub data ShortHandover { from: Size, to: Size, shared: Range }
+
+Obstacle is Shown {
+  fn text(self) -> Text {
+    match self {
+      :gap(gap) => "no span covers {gap}"
+      :short_handover(short) => "spans {short.from} and {short.to} share only {short.shared}"
+    }
+  }
+}
+
 // Input that has no meaning. A case that holds a number names the span at fault.
 pub type InvalidInput =
   | backward_target

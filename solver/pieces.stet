@@ -23,3 +23,11 @@ pub fn pieces_in(spans: [Span], target: Range) -> List<Piece> {
 fn comes_before(a: Piece, b: Piece) -> Bool {
   a.start < b.start or (a.start == b.start and a.end > b.end)
 }
+
+// How far a piece has to reach to hand over to one that starts at `start`. Reaching the target's
+// end is always enough, since it then has nothing to hand over.
+pub fn reach_needed(start: Int, target: Range, overlap: Int) -> Int {
+  require overlap >= 0
+
+  Int(min(i128(start) + overlap, i128(target.end)))
+}
