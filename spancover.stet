@@ -16,6 +16,9 @@ Range is Shown {
 // A range that's on offer. Its whole cost is paid however little of it is used.
 pub data Span { start: Int, end: Int, cost: Int }
 
+// What to keep as low as possible: the total cost, or the number of spans. The other breaks ties.
+pub type Goal = cheapest | fewest
+
 // Something that's enough by itself to prevent a cover.
 pub type Obstacle =
   // No span has any of this part of the target.
