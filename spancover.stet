@@ -6,6 +6,11 @@
 
 pub module
 
+import ./solver/layout { handovers_along, picks_between, total_cost }
+import ./solver/obstacles { find_obstacles }
+import ./solver/pieces { pieces_in }
+import ./solver/search { best_chain }
+
 // The positions from `start` up to `end`, and not `end` itself.
 pub data Range { start: Int, end: Int }
 
@@ -18,6 +23,25 @@ pub data Span { start: Int, end: Int, cost: Int }
 
 // What to keep as low as possible: the total cost, or the number of spans. The other breaks ties.
 pub type Goal = cheapest | fewest
+
+// The best cover, or else what prevents one, from left to right.
+pub type Outcome = covered(Cover) | blocked(List<Obstacle>)
+
+pub data Cover {
+  // The chosen spans from left to right. Their portions tile the target.
+  picks: List<Pick>,
+  // `handovers[i]` is between `picks[i]` and `picks[i + 1]`.
+  handovers: List<Handover>,
+  // The chosen spans' total, in a type wide enough that no costs can overflow it.
+  cost: i128,
+}
+
+// A chosen span, and the part of the target that it's used for, which is never empty.
+pub data Pick { span: Size, portion: Range }
+
+// The span `to` takes over from the span `from` at `at`. That's the middle, rounded down, of
+// `shared`, which is all that the two have in common.
+pub data Handover { from: Size, to: Size, at: Int, shared: Range }
 
 // Something that's enough by itself to prevent a cover.
 pub type Obstacle =
@@ -54,6 +78,22 @@ InvalidInput is Shown {
       :negative_cost(index) => "span {index} has a negative cost"
     }
   }
+}
+
+// Covers `target` with the best choice of `spans` in which each overlaps the next by at least
+// `overlap`. The spans may come in any order, and may extend past the target. An empty target is
+// covered by no spans. It takes O(n log n) time for n spans, however long the target is.
+export fn solve(spans: [Span], target: Range, overlap: Int, goal: Goal = :cheapest) -> Outcome
+    fails InvalidInput {
+  check_input(spans, target, overlap)
+  pieces = pieces_in(spans, target)
+  obstacles = find_obstacles(pieces, target, overlap)
+  if not obstacles.is_empty() { return :blocked(obstacles) }
+
+  chain = best_chain(pieces, target, overlap, goal)
+  handovers = handovers_along(chain)
+  picks = picks_between(chain, handovers, target)
+  :covered(Cover { picks, handovers, cost: total_cost(chain) })
 }
 
 fn check_input(spans: [Span], target: Range, overlap: Int) fails InvalidInput {

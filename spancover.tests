@@ -2,11 +2,67 @@ const event = Range { start: 0, end: 100 }
 
 fn span(start: Int, end: Int, cost: Int = 1) -> Span { Span { start, end, cost } }
 
+fn range(start: Int, end: Int) -> Range { Range { start, end } }
+
+fn cover_of(spans: [Span], target: Range, overlap: Int) -> Cover {
+  :covered(cover) = solve(spans, target, overlap) else panic("expected a cover")
+  cover
+}
+
+test "each span hands over in the middle of what it shares with the next" {
+  cover = cover_of([span(65, 130, 4), span(-10, 40, 2), span(30, 70, 3)], event, 5)
+  expect cover.cost == 9
+  expect cover.picks == [
+    Pick { span: 1, portion: range(0, 35) },
+    Pick { span: 2, portion: range(35, 67) },
+    Pick { span: 0, portion: range(67, 100) },
+  ]
+  expect cover.handovers == [
+    Handover { from: 1, to: 2, at: 35, shared: range(30, 40) },
+    Handover { from: 2, to: 0, at: 67, shared: range(65, 70) },
+  ]
+}
+
+test "a handover rounds down at negative positions too" {
+  expect cover_of([span(-10, -3), span(-6, 0)], range(-10, 0), 3).handovers[0].at == -5
+}
+
+test "a span that only bridges a handover still gets a portion" {
+  cover = cover_of([span(0, 54), span(44, 55), span(45, 100)], event, 10)
+  expect cover.picks.map(pick => pick.portion) == [range(0, 49), range(49, 50), range(50, 100)]
+}
+
+test "one span needs no overlap, even if the target is shorter than that" {
+  cover = cover_of([span(0, 100)], event, 500)
+  expect cover.picks == [Pick { span: 0, portion: event }] and cover.handovers.is_empty()
+}
+
+test "an empty target is covered by no spans" {
+  cover = cover_of([span(0, 100)], range(7, 7), 5)
+  expect cover.picks.is_empty() and cover.handovers.is_empty() and cover.cost == 0
+}
+
+test "every obstacle is reported, from left to right" {
+  expect solve([span(80, 100), span(28, 60), span(0, 30)], event, 5) == :blocked([
+    :short_handover(ShortHandover { from: 2, to: 1, shared: range(28, 30) }),
+    :gap(range(60, 80)),
+  ])
+}
+
+test "the largest positions, costs and overlaps don't overflow" {
+  low = Int.min_value()
+  high = Int.max_value()
+  cover = cover_of([span(low, high - 1, high), span(-1, high, high)], range(low, high), high)
+  expect cover.cost == 2 * i128(high)
+  expect cover.handovers[0].at == high / 2 - 1
+  expect solve([span(low, high - 1), span(0, high)], range(low, high), high) is :blocked(_)
+}
+
 test "input that has no meaning is refused, even outside the target" {
-  expect check_input([], Range { start: 1, end: 0 }, 0) fails :backward_target
-  expect check_input([span(0, 100)], event, -1) fails :negative_overlap
-  expect check_input([span(0, 100), span(300, 200)], event, 0) fails :backward_span(1)
-  expect check_input([span(0, 100), span(200, 300, -1)], event, 0) fails :negative_cost(1)
+  expect solve([], Range { start: 1, end: 0 }, 0) fails :backward_target
+  expect solve([span(0, 100)], event, -1) fails :negative_overlap
+  expect solve([span(0, 100), span(300, 200)], event, 0) fails :backward_span(1)
+  expect solve([span(0, 100), span(200, 300, -1)], event, 0) fails :negative_cost(1)
 }
 
 test "a refusal says what's wrong" {
