@@ -6,6 +6,7 @@
 
 pub module
 
+import ./solver/irreplaceable { find_irreplaceable }
 import ./solver/layout { handovers_along, picks_between, total_cost }
 import ./solver/obstacles { find_obstacles }
 import ./solver/pieces { pieces_in }
@@ -34,6 +35,8 @@ pub data Cover {
   handovers: List<Handover>,
   // The chosen spans' total, in a type wide enough that no costs can overflow it.
   cost: i128,
+  // The spans that every cover needs, at any cost, in order of their indexes.
+  irreplaceable: List<Size>,
 }
 
 // A chosen span, and the part of the target that it's used for, which is never empty.
@@ -93,7 +96,8 @@ export fn solve(spans: [Span], target: Range, overlap: Int, goal: Goal = :cheape
   chain = best_chain(pieces, target, overlap, goal)
   handovers = handovers_along(chain)
   picks = picks_between(chain, handovers, target)
-  :covered(Cover { picks, handovers, cost: total_cost(chain) })
+  irreplaceable = find_irreplaceable(pieces, spans.size, target, overlap)
+  :covered(Cover { picks, handovers, cost: total_cost(chain), irreplaceable })
 }
 
 fn check_input(spans: [Span], target: Range, overlap: Int) fails InvalidInput {

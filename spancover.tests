@@ -40,6 +40,27 @@ test "one span needs no overlap, even if the target is shorter than that" {
 test "an empty target is covered by no spans" {
   cover = cover_of([span(0, 100)], range(7, 7), 5)
   expect cover.picks.is_empty() and cover.handovers.is_empty() and cover.cost == 0
+  expect cover.irreplaceable.is_empty()
+}
+
+test "a chosen span isn't irreplaceable if a dearer one could stand in" {
+  cover = cover_of([span(50, 100), span(0, 60), span(0, 55, 99)], event, 5)
+  expect cover.picks.map(pick => pick.span) == [1, 0]
+  expect cover.irreplaceable == [0]
+}
+
+test "a span can be irreplaceable for its overlap alone" {
+  spans = [span(0, 51), span(49, 100), span(40, 60)]
+  expect cover_of(spans, event, 2).irreplaceable == [0, 1]
+  expect cover_of(spans, event, 3).irreplaceable == [0, 1, 2]
+}
+
+test "neither of two copies is irreplaceable" {
+  expect cover_of([span(0, 100), span(0, 100), span(98, 100)], event, 5).irreplaceable.is_empty()
+}
+
+test "several spans can stand in for one" {
+  expect cover_of([span(0, 100), span(0, 55), span(50, 100)], event, 5).irreplaceable.is_empty()
 }
 
 test "every obstacle is reported, from left to right" {

@@ -1,0 +1,49 @@
+// Finds the spans that every cover needs.
+//
+// At each position after the target's start, a cover needs a span that starts earlier and reaches
+// far enough to hand over there. If only one does, it's irreplaceable. Between two starts, such
+// spans only get fewer, so it's enough to look where each piece starts, and at the target's end.
+import ../spancover { Range }
+import ./pieces { Piece, reach_needed }
+
+// The span that reaches furthest of those seen so far, and how far the others reach without it.
+type Leader { span: Size, end: Int, others_end: Int }
+
+// Returns the irreplaceable spans in order of their indexes. The target must have no obstacles.
+pub fn find_irreplaceable(
+  pieces: [Piece],
+  span_count: Size,
+  target: Range,
+  overlap: Int,
+) -> List<Size> {
+  first = pieces.first() else return []
+
+  var is_needed = List.filled(span_count, false)
+  var leader = Leader { span: first.span, end: first.end, others_end: target.start }
+  for at in 1..pieces.size {
+    piece = pieces[at]
+    needed = reach_needed(piece.start, target, overlap)
+    if piece.start > target.start and leader.others_end < needed { is_needed[leader.span] = true }
+    leader = leader.after(piece)
+  }
+
+  if leader.others_end < target.end { is_needed[leader.span] = true }
+  marked_indexes(is_needed)
+}
+
+fn Leader.after(self, piece: Piece) -> Leader {
+  if piece.end > @end {
+    return Leader { span: piece.span, end: piece.end, others_end: @end }
+  }
+
+  Leader { ..self, others_end: max(@others_end, piece.end) }
+}
+
+fn marked_indexes(marks: [Bool]) -> List<Size> {
+  var indexes = List<Size>()
+  for index, is_marked in marks {
+    if is_marked { indexes.push(index) }
+  }
+
+  indexes
+}
