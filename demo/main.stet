@@ -1,0 +1,50 @@
+// An archivist has partial recordings of a three-hour concert, and pays to restore each one that's
+// used. Positions are minutes from the start, and costs are dollars.
+import spancover { Cover, Goal, Obstacle, Range, Span }
+
+data Recording { name: Text, span: Span }
+
+const concert = Range { start: 0, end: 180 }
+
+const recordings: List<Recording> = [
+  Recording { name: "radio broadcast", span: Span { start: -10, end: 70, cost: 120 } },
+  Recording { name: "balcony cassette", span: Span { start: 62, end: 110, cost: 30 } },
+  Recording { name: "stalls cassette", span: Span { start: 104, end: 150, cost: 35 } },
+  Recording { name: "soundboard reel", span: Span { start: 55, end: 152, cost: 200 } },
+  Recording { name: "newsreel", span: Span { start: 140, end: 185, cost: 90 } },
+]
+
+fn name_of(span: Size) -> Text { recordings[span].name }
+
+fn print_cover(cover: Cover) {
+  for pick in cover.picks { Console.print("  {pick.portion}: {name_of(pick.span)}") }
+  Console.print("  cost: ${cover.cost}")
+  Console.print("  irreplaceable: {cover.irreplaceable.map(name_of).join(", ")}")
+}
+
+fn describe(obstacle: Obstacle) -> Text {
+  match obstacle {
+    :gap(gap) => "nobody recorded {gap}"
+    :short_handover(short) =>
+      "{name_of(short.from)} and {name_of(short.to)} share only {short.shared}"
+  }
+}
+
+fn plan(target: Range, overlap: Int, goal: Goal) {
+  Console.print("The {goal.name} recordings of {target}, overlapping by {overlap} minutes")
+  spans = recordings.map(recording => recording.span)
+  match spancover.solve(spans, target, overlap, goal) {
+    :covered(cover) => print_cover(cover)
+    :blocked(obstacles) => {
+      for obstacle in obstacles { Console.print("  impossible: {describe(obstacle)}") }
+    }
+  }
+}
+
+fn main() {
+  plan(concert, 5, :cheapest)
+  plan(concert, 5, :fewest)
+
+  // Longer crossfades, and the encore too.
+  plan(Range { ..concert, end: 200 }, 15, :cheapest)
+}
