@@ -9,7 +9,7 @@ pub module
 import ./solver/irreplaceable { find_irreplaceable }
 import ./solver/layout { handovers_along, picks_between, total_cost }
 import ./solver/obstacles { find_obstacles }
-import ./solver/pieces { pieces_in }
+import ./solver/problem { Problem }
 import ./solver/search { best_chain }
 
 // The positions from `start` up to `end`, and not `end` itself.
@@ -88,25 +88,13 @@ InvalidInput is Shown {
 // covered by no spans. It takes O(n log n) time for n spans, however long the target is.
 export fn solve(spans: [Span], target: Range, overlap: Int, goal: Goal = :cheapest) -> Outcome
     fails InvalidInput {
-  check_input(spans, target, overlap)
-  pieces = pieces_in(spans, target)
-  obstacles = find_obstacles(pieces, target, overlap)
+  problem = Problem(spans, target, overlap)
+  obstacles = find_obstacles(problem)
   if not obstacles.is_empty() { return :blocked(obstacles) }
 
-  chain = best_chain(pieces, target, overlap, goal)
+  chain = best_chain(problem, goal)
   handovers = handovers_along(chain)
   picks = picks_between(chain, handovers, target)
-  irreplaceable = find_irreplaceable(pieces, spans.size, target, overlap)
+  irreplaceable = find_irreplaceable(problem)
   :covered(Cover { picks, handovers, cost: total_cost(chain), irreplaceable })
-}
-
-fn check_input(spans: [Span], target: Range, overlap: Int) fails InvalidInput {
-  if target.end < target.start { fail :backward_target }
-  if overlap < 0 { fail :negative_overlap }
-  for index, span in spans {
-    if span.end < span.start { fail :backward_span(index) }
-
-    // The cheapest set would take such a span even if it had no use for it.
-    if span.cost < 0 { fail :negative_cost(index) }
-  }
 }

@@ -3,26 +3,23 @@
 // At each position after the target's start, a cover needs a span that starts earlier and reaches
 // far enough to hand over there. If only one does, it's irreplaceable. Between two starts, such
 // spans only get fewer, so it's enough to look where each piece starts, and at the target's end.
-import ../spancover { Range }
-import ./pieces { Piece, reach_needed }
+import ./pieces { Piece }
+import ./problem { Problem }
 
 // The span that reaches furthest of those seen so far, and how far the others reach without it.
 type Leader { span: Size, end: Int, others_end: Int }
 
 // Returns the irreplaceable spans in order of their indexes. The target must have no obstacles.
-pub fn find_irreplaceable(
-  pieces: [Piece],
-  span_count: Size,
-  target: Range,
-  overlap: Int,
-) -> List<Size> {
+pub fn find_irreplaceable(problem: Problem) -> List<Size> {
+  pieces = problem.pieces
+  target = problem.target
   first = pieces.first() else return []
 
-  var is_needed = List.filled(span_count, false)
+  var is_needed = List.filled(problem.spans.size, false)
   var leader = Leader { span: first.span, end: first.end, others_end: target.start }
   for at in 1..pieces.size {
     piece = pieces[at]
-    needed = reach_needed(piece.start, target, overlap)
+    needed = problem.reach_needed(piece.start)
     if piece.start > target.start and leader.others_end < needed { is_needed[leader.span] = true }
     leader = leader.after(piece)
   }

@@ -1,11 +1,10 @@
 import ../spancover { Span }
-import ./pieces { pieces_in }
 
 // Describes what keeps these spans from covering 0..100.
 fn report(bounds: [(Int, Int)], overlap: Int) -> List<Text> {
   target = Range { start: 0, end: 100 }
   spans = bounds.map(((start, end)) => Span { start, end, cost: 1 })
-  find_obstacles(pieces_in(spans, target), target, overlap).map(obstacle => "{obstacle}")
+  find_obstacles(Problem(spans, target, overlap)).map(obstacle => "{obstacle}")
 }
 
 test "gaps are found at the start, in the middle and at the end" {

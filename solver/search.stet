@@ -3,22 +3,24 @@
 // It visits the pieces in order of their starts, and adds each to the best earlier route that
 // reaches far enough to hand over to it. A route that falls short of one piece falls short of all
 // the later ones, so it can be dropped for good, and a heap keeps the best of the rest on top.
-import ../spancover { Goal, Range }
-import ./pieces { Piece, reach_needed }
+import ../spancover { Goal }
+import ./pieces { Piece }
+import ./problem { Problem }
 
 // The best chain that ends with the piece at position `last`, and so reaches `end`. `previous` is
 // the position of the piece before that one.
 type Route { last: Size, previous: Size?, end: Int, cost: i128, count: Int }
 
 // Returns the chosen pieces from left to right. The target must have no obstacles.
-pub fn best_chain(pieces: [Piece], target: Range, overlap: Int, goal: Goal) -> List<Piece> {
+pub fn best_chain(problem: Problem, goal: Goal) -> List<Piece> {
+  target = problem.target
   if target.start == target.end { return [] }
 
   var routes = List<Route>(), open = Heap<Route>()
-  for last, piece in pieces {
+  for last, piece in problem.pieces {
     var route = Route { last, previous: none, end: piece.end, cost: piece.cost, count: 1 }
     if piece.start > target.start {
-      lead = best_reaching(edit open, reach_needed(piece.start, target, overlap), goal)
+      lead = best_reaching(edit open, problem.reach_needed(piece.start), goal)
       route.previous = lead.last
       route.cost += lead.cost
       route.count += lead.count
@@ -28,7 +30,7 @@ pub fn best_chain(pieces: [Piece], target: Range, overlap: Int, goal: Goal) -> L
     open.push(route, (a, b) => is_better(a, b, goal))
   }
 
-  trace_back(pieces, routes, best_reaching(edit open, target.end, goal).last)
+  trace_back(problem.pieces, routes, best_reaching(edit open, target.end, goal).last)
 }
 
 fn is_better(a: Route, b: Route, goal: Goal) -> Bool {

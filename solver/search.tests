@@ -1,11 +1,10 @@
-import ../spancover { Span }
-import ./pieces { pieces_in }
+import ../spancover { Range, Span }
 
 // Returns the spans that are chosen to cover 0..100. Each offer is a start, an end and a cost.
 fn chosen(offers: [(Int, Int, Int)], overlap: Int, goal: Goal) -> List<Int> {
   target = Range { start: 0, end: 100 }
   spans = offers.map(((start, end, cost)) => Span { start, end, cost })
-  best_chain(pieces_in(spans, target), target, overlap, goal).map(piece => Int(piece.span))
+  best_chain(Problem(spans, target, overlap), goal).map(piece => Int(piece.span))
 }
 
 test "the cheapest chain needn't be the shortest" {
