@@ -2,7 +2,7 @@
 
 pub module
 
-import ./spancover { Range, Span }
+import ./spancover { Obstacle, Pick, Range, ShortHandover, Span }
 
 pub spec fn is_valid_input(spans: [Span], target: Range, overlap: Int) -> Bool {
   target.start <= target.end
@@ -10,6 +10,87 @@ pub spec fn is_valid_input(spans: [Span], target: Range, overlap: Int) -> Bool {
     and every span in spans { span.start <= span.end and span.cost >= 0 }
 }
 
+// The portions tile the target, each lies inside its own span, and each span overlaps the next.
+pub spec fn is_cover(picks: [Pick], spans: [Span], target: Range, overlap: Int) -> Bool {
+  tiles(picks, target)
+    and (every pick in picks {
+      pick.span < spans.size and has_all(spans[pick.span], pick.portion)
+    })
+    and every i in 1..picks.size {
+      length(shared_by(spans[picks[i - 1].span], spans[picks[i].span])) >= overlap
+    }
+}
+
+pub spec fn tiles(picks: [Pick], target: Range) -> Bool {
+  if picks.size == 0 { return target.start == target.end }
+  picks[0].portion.start == target.start
+    and picks[picks.size - 1].portion.end == target.end
+    and (every pick in picks { length(pick.portion) > 0 })
+    and every i in 1..picks.size { picks[i - 1].portion.end == picks[i].portion.start }
+}
+
+pub spec fn length(range: Range) -> Int { range.end - range.start }
+
+pub spec fn has_all(span: Span, range: Range) -> Bool {
+  span.start <= range.start and range.end <= span.end
+}
+
 pub spec fn has_some(span: Span, range: Range) -> Bool {
   max(span.start, range.start) < min(span.end, range.end)
+}
+
+// Its length is negative if the spans don't meet.
+pub spec fn shared_by(a: Span, b: Span) -> Range {
+  Range { start: max(a.start, b.start), end: min(a.end, b.end) }
+}
+
+// The span starts before `at`, and either reaches the target's end or could hand over to a span
+// that starts at `at`.
+pub spec fn bridges(span: Span, at: Int, target: Range, overlap: Int) -> Bool {
+  span.start < at and span.end >= min(at + overlap, target.end)
+}
+
+pub spec fn has_bridge(at: Int, spans: [Span], target: Range, overlap: Int) -> Bool {
+  any span in spans { bridges(span, at, target, overlap) }
+}
+
+// This holds exactly when a cover exists.
+pub spec fn is_bridged(spans: [Span], target: Range, overlap: Int) -> Bool {
+  every at in target.start + 1..target.end + 1 { has_bridge(at, spans, target, overlap) }
+}
+
+pub spec fn is_obstacle(obstacle: Obstacle, spans: [Span], target: Range, overlap: Int) -> Bool {
+  match obstacle {
+    :gap(gap) => is_gap(gap, spans, target)
+    :short_handover(short) => is_short_handover(short, spans, target, overlap)
+  }
+}
+
+pub spec fn is_gap(gap: Range, spans: [Span], target: Range) -> Bool {
+  target.start <= gap.start < gap.end <= target.end
+    and every span in spans { not has_some(span, gap) }
+}
+
+pub spec fn is_short_handover(
+  short: ShortHandover,
+  spans: [Span],
+  target: Range,
+  overlap: Int,
+) -> Bool {
+  shared = short.shared
+  target.start < shared.start <= shared.end < target.end
+    and length(shared) < overlap
+    and short.from < spans.size
+    and short.to < spans.size
+    and spans[short.from].start < spans[short.to].start
+    and shared == shared_by(spans[short.from], spans[short.to])
+    and every span in spans { span.start >= shared.start or span.end <= shared.end }
+}
+
+pub spec fn is_in_a_gap(at: Int, obstacles: [Obstacle]) -> Bool {
+  any obstacle in obstacles { obstacle is :gap(gap) and gap.start <= at < gap.end }
+}
+
+pub spec fn is_in_a_span(at: Int, spans: [Span]) -> Bool {
+  any span in spans { span.start <= at < span.end }
 }

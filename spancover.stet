@@ -6,6 +6,8 @@
 
 pub module
 
+import ./proofs/bridging { cover_is_bridged, obstacle_is_unbridged }
+import ./rules
 import ./solver/irreplaceable { find_irreplaceable }
 import ./solver/layout { handovers_along, picks_between, total_cost }
 import ./solver/obstacles { find_obstacles }
@@ -88,9 +90,28 @@ InvalidInput is Shown {
 // covered by no spans. It takes O(n log n) time for n spans, however long the target is.
 export fn solve(spans: [Span], target: Range, overlap: Int, goal: Goal = :cheapest) -> Outcome
     fails InvalidInput {
+  claim succeeds == rules.is_valid_input(spans, target, overlap)
+
+  // It's blocked only if no cover exists. Each obstacle is real, and no gap is left out.
+  claim if succeeds and result is :blocked(found) {
+    not found.is_empty()
+      and (every picks: List<Pick> { not rules.is_cover(picks, spans, target, overlap) })
+      and (every obstacle in found { rules.is_obstacle(obstacle, spans, target, overlap) })
+      and every at in target.start..target.end {
+        rules.is_in_a_span(at, spans) or rules.is_in_a_gap(at, found)
+      }
+  }
+
   problem = Problem(spans, target, overlap)
   obstacles = find_obstacles(problem)
-  if not obstacles.is_empty() { return :blocked(obstacles) }
+  if not obstacles.is_empty() {
+    proof obstacle_is_unbridged(obstacles[0], spans, target, overlap)
+    prove every picks: List<Pick> { not rules.is_cover(picks, spans, target, overlap) } by {
+      cover_is_bridged(picks, spans, target, overlap)
+    }
+
+    return :blocked(obstacles)
+  }
 
   chain = best_chain(problem, goal)
   handovers = handovers_along(chain)

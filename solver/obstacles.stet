@@ -1,15 +1,52 @@
 // Finds what prevents a cover.
+import ../rules { has_bridge, is_bridged, is_in_a_gap, is_in_a_span, is_obstacle }
 import ../spancover { Obstacle, Range, ShortHandover }
 import ./problem { Problem }
 
 // Returns the obstacles from left to right. A cover exists exactly when there are none.
 pub fn find_obstacles(problem: Problem) -> List<Obstacle> {
+  spec spans = problem.spans
+  spec overlap = problem.overlap
+
+  claim every obstacle in result { is_obstacle(obstacle, spans, problem.target, overlap) }
+  claim every at in problem.target.start..problem.target.end {
+    is_in_a_span(at, spans) or is_in_a_gap(at, result)
+  }
+
+  claim if result.is_empty() { is_bridged(spans, problem.target, overlap) }
+
   target = problem.target
   var obstacles = List<Obstacle>()
 
   // The furthest that any piece so far reaches, and the span that got there first.
   var reached = target.start, leader: Size? = none
-  for piece in problem.pieces {
+  for done, piece in problem.pieces {
+    invariant target.start <= reached <= target.end
+    invariant every i in 0..done { problem.pieces[i].end <= reached }
+    invariant if leader is some(from) {
+      from < spans.size
+        and spans[from].start < reached
+        and target.start < reached
+        and reached == min(spans[from].end, target.end)
+        and every i in done..problem.pieces.size {
+          problem.pieces[i].end <= reached
+            or max(spans[from].start, target.start) < problem.pieces[i].start
+        }
+    } else {
+      reached == target.start
+    }
+
+    invariant every obstacle in obstacles { is_obstacle(obstacle, spans, target, overlap) }
+    invariant every at in target.start..reached {
+      is_in_a_span(at, spans) or is_in_a_gap(at, obstacles)
+    }
+
+    invariant if obstacles.is_empty() {
+      every at in target.start + 1..target.end + 1 {
+        if min(at + overlap, target.end) <= reached { has_bridge(at, spans, target, overlap) }
+      }
+    }
+
     // A piece that lies inside the leader can do nothing that the leader can't.
     if piece.end <= reached { continue }
 
