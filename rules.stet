@@ -2,7 +2,7 @@
 
 pub module
 
-import ./spancover { Obstacle, Pick, Range, ShortHandover, Span }
+import ./spancover { Handover, Obstacle, Pick, Range, ShortHandover, Span }
 
 pub spec fn is_valid_input(spans: [Span], target: Range, overlap: Int) -> Bool {
   target.start <= target.end
@@ -27,6 +27,19 @@ pub spec fn tiles(picks: [Pick], target: Range) -> Bool {
     and picks[picks.size - 1].portion.end == target.end
     and (every pick in picks { length(pick.portion) > 0 })
     and every i in 1..picks.size { picks[i - 1].portion.end == picks[i].portion.start }
+}
+
+// Each handover names two neighboring picks and what their spans share, and is where their portions
+// meet.
+pub spec fn are_handovers_of(handovers: [Handover], picks: [Pick], spans: [Span]) -> Bool {
+  handovers.size == max(picks.size - 1, 0) and every i, handover in handovers {
+    handover.from == picks[i].span
+      and handover.to == picks[i + 1].span
+      and handover.at == picks[i].portion.end
+      and max(handover.from, handover.to) < spans.size
+      and handover.shared == shared_by(spans[handover.from], spans[handover.to])
+      and handover.at == handover.shared.start + length(handover.shared) / 2
+  }
 }
 
 pub spec fn length(range: Range) -> Int { range.end - range.start }

@@ -9,7 +9,7 @@ pub module
 import ./proofs/bridging { cover_is_bridged, obstacle_is_unbridged }
 import ./rules
 import ./solver/irreplaceable { find_irreplaceable }
-import ./solver/layout { handovers_along, picks_between, total_cost }
+import ./solver/layout { lay_out, total_cost }
 import ./solver/obstacles { find_obstacles }
 import ./solver/problem { Problem }
 import ./solver/search { best_chain }
@@ -92,6 +92,11 @@ export fn solve(spans: [Span], target: Range, overlap: Int, goal: Goal = :cheape
     fails InvalidInput {
   claim succeeds == rules.is_valid_input(spans, target, overlap)
 
+  claim if succeeds and result is :covered(cover) {
+    rules.is_cover(cover.picks, spans, target, overlap)
+      and rules.are_handovers_of(cover.handovers, cover.picks, spans)
+  }
+
   // It's blocked only if no cover exists. Each obstacle is real, and no gap is left out.
   claim if succeeds and result is :blocked(found) {
     not found.is_empty()
@@ -114,8 +119,7 @@ export fn solve(spans: [Span], target: Range, overlap: Int, goal: Goal = :cheape
   }
 
   chain = best_chain(problem, goal)
-  handovers = handovers_along(chain)
-  picks = picks_between(chain, handovers, target)
+  (picks, handovers) = lay_out(chain, problem)
   irreplaceable = find_irreplaceable(problem)
   :covered(Cover { picks, handovers, cost: total_cost(chain), irreplaceable })
 }
