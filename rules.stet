@@ -2,7 +2,7 @@
 
 pub module
 
-import ./spancover { Handover, Obstacle, Pick, Range, ShortHandover, Span }
+import ./spancover { Goal, Handover, Obstacle, Pick, Range, ShortHandover, Span }
 
 pub spec fn is_valid_input(spans: [Span], target: Range, overlap: Int) -> Bool {
   target.start <= target.end
@@ -39,6 +39,19 @@ pub spec fn are_handovers_of(handovers: [Handover], picks: [Pick], spans: [Span]
       and max(handover.from, handover.to) < spans.size
       and handover.shared == shared_by(spans[handover.from], spans[handover.to])
       and handover.at == handover.shared.start + length(handover.shared) / 2
+  }
+}
+
+pub spec fn cost_of(picks: [Pick], spans: [Span]) -> Int {
+  picks.sum(pick => spans.get(pick.span)?.cost else 0)
+}
+
+// A cover with this cost and this number of spans is at least as good as `other`.
+pub spec fn is_no_worse(cost: Int, count: Int, other: [Pick], spans: [Span], goal: Goal) -> Bool {
+  other_cost = cost_of(other, spans)
+  match goal {
+    :cheapest => cost < other_cost or (cost == other_cost and count <= other.size)
+    :fewest => count < other.size or (count == other.size and cost <= other_cost)
   }
 }
 

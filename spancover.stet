@@ -97,6 +97,15 @@ export fn solve(spans: [Span], target: Range, overlap: Int, goal: Goal = :cheape
       and rules.are_handovers_of(cover.handovers, cover.picks, spans)
   }
 
+  // Its cost is right, and no other cover is better.
+  claim if succeeds and result is :covered(cover) {
+    cover.cost == rules.cost_of(cover.picks, spans) and every other: List<Pick> {
+      if rules.is_cover(other, spans, target, overlap) {
+        rules.is_no_worse(cover.cost, cover.picks.size, other, spans, goal)
+      }
+    }
+  }
+
   // It's blocked only if no cover exists. Each obstacle is real, and no gap is left out.
   claim if succeeds and result is :blocked(found) {
     not found.is_empty()

@@ -1,5 +1,5 @@
 // Divides the target among the pieces of a chain.
-import ../rules { are_handovers_of, is_cover }
+import ../rules { are_handovers_of, cost_of, is_cover }
 import ../spancover { Handover, Pick, Range }
 import ./pieces { Piece }
 import ./problem { Problem }
@@ -9,6 +9,8 @@ pub fn lay_out(chain: [Piece], problem: Problem) -> (List<Pick>, List<Handover>)
   proved require is_chain(chain, problem)
   claim is_cover(result.0, problem.spans, problem.target, problem.overlap)
   claim are_handovers_of(result.1, result.0, problem.spans)
+  claim result.0.size == chain.size
+  claim cost_of(result.0, problem.spans) == chain.sum(piece => piece.cost)
 
   handovers = handovers_along(chain)
   (picks_between(chain, handovers, problem.target), handovers)
@@ -53,6 +55,8 @@ fn picks_between(chain: [Piece], handovers: [Handover], target: Range) -> List<P
 }
 
 pub fn total_cost(chain: [Piece]) -> i128 {
+  claim result == chain.sum(piece => piece.cost)
+
   var total: i128 = 0
   for piece in chain { total += piece.cost }
   total

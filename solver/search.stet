@@ -5,9 +5,9 @@
 // the later ones, so it can be dropped for good, and a heap keeps the best of the rest on top.
 part proofs/routes
 
-import ../rules { has_bridge, is_bridged }
-import ../spancover { Goal }
-import ./pieces { Piece, is_piece_of }
+import ../rules { cost_of, has_bridge, is_bridged, is_cover, is_no_worse }
+import ../spancover { Goal, Pick }
+import ./pieces { Piece, is_piece_of, piece_of }
 import ./problem { Problem }
 
 // The best chain that ends with the piece at position `last`, and so reaches `end`. `previous` is
@@ -18,6 +18,11 @@ type Route { last: Size, previous: Size?, end: Int, cost: i128, count: Int }
 pub fn best_chain(problem: Problem, goal: Goal) -> List<Piece> {
   proved require is_bridged(problem.spans, problem.target, problem.overlap)
   claim is_chain(result, problem)
+  claim every other: List<Pick> {
+    if is_cover(other, problem.spans, problem.target, problem.overlap) {
+      is_no_worse(result.sum(piece => piece.cost), result.size, other, problem.spans, goal)
+    }
+  }
 
   target = problem.target
   if target.start == target.end { return [] }
@@ -51,6 +56,14 @@ pub fn best_chain(problem: Problem, goal: Goal) -> List<Piece> {
 
   proof some_route_reaches(target.end, routes, problem, goal)
   best = best_reaching(edit open, target.end, goal, proof_only(routes))
+  prove every other: List<Pick> {
+    if is_cover(other, problem.spans, target, problem.overlap) {
+      is_no_worse(best.cost, best.count, other, problem.spans, goal)
+    }
+  } by {
+    some_route_keeps_up(other, other.size - 1, routes, problem, goal)
+  }
+
   trace_back(problem, routes, best.last, proof_only(goal))
 }
 
@@ -89,6 +102,7 @@ fn trace_back(problem: Problem, routes: [Route], last: Size, goal: ProofOnly<Goa
   proved require are_best_routes(routes, problem, goal)
   proved require is_best_reaching(routes[last], problem.target.end, routes, goal)
   claim is_chain(result, problem)
+  claim result.size == routes[last].count and result.sum(piece => piece.cost) == routes[last].cost
 
   pieces = problem.pieces
   var chain: List<Piece> = [pieces[last]], at = last
@@ -99,6 +113,9 @@ fn trace_back(problem: Problem, routes: [Route], last: Size, goal: ProofOnly<Goa
     invariant chain.size > 0 and chain[0] == pieces[last] and chain[chain.size - 1] == pieces[at]
     invariant every piece in chain { is_piece_of(piece, problem.spans, problem.target) }
     invariant every i in 1..chain.size { leads_to(chain[i], chain[i - 1], problem.overlap) }
+    invariant chain.size + routes[at].count - 1 == routes[last].count
+    invariant chain.sum(piece => piece.cost) + routes[at].cost - pieces[at].cost
+      == routes[last].cost
     decreases at
 
     // The previous route is better than this one, so it would have won if it reached far enough.

@@ -68,3 +68,29 @@ proof fn add_route(routes: [Route], route: Route, problem: Problem, goal: Goal) 
   prove is_best_route(route, routes + [route], problem, goal)
   prove every earlier in routes { is_best_route(earlier, routes + [route], problem, goal) }
 }
+
+// The route that ends with a cover's pick at `at` is no worse than that cover is up to there.
+proof fn some_route_keeps_up(
+  picks: [Pick],
+  at: Int,
+  routes: [Route],
+  problem: Problem,
+  goal: Goal,
+) {
+  require is_cover(picks, problem.spans, problem.target, problem.overlap), 0 <= at < picks.size
+  require routes.size == problem.pieces.size and are_best_routes(routes, problem, goal)
+  claim any i in 0..routes.size {
+    problem.pieces[i].span == picks[at].span
+      and is_no_worse(routes[i].cost, routes[i].count, picks[..at + 1], problem.spans, goal)
+  }
+
+  span = picks[at].span
+  prove problem.pieces.has(piece_of(problem.spans[span], span, problem.target))
+  prove cost_of(picks[..at + 1], problem.spans)
+    == cost_of(picks[..at], problem.spans) + problem.spans[span].cost
+  if at > 0 { some_route_keeps_up(picks, at - 1, routes, problem, goal) }
+  if problem.pieces.find_where(piece => piece.span == span) is some(i) {
+    prove is_best_route(routes[i], routes, problem, goal)
+    prove is_no_worse(routes[i].cost, routes[i].count, picks[..at + 1], problem.spans, goal)
+  }
+}
