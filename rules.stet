@@ -85,6 +85,23 @@ pub spec fn is_bridged(spans: [Span], target: Range, overlap: Int) -> Bool {
   every at in target.start + 1..target.end + 1 { has_bridge(at, spans, target, overlap) }
 }
 
+pub spec fn is_only_bridge(
+  index: Int,
+  at: Int,
+  spans: [Span],
+  target: Range,
+  overlap: Int,
+) -> Bool {
+  0 <= index < spans.size
+    and bridges(spans[index], at, target, overlap)
+    and every other, span in spans { other == index or not bridges(span, at, target, overlap) }
+}
+
+// proved.stet shows that this holds exactly when a cover can't do without the span.
+pub spec fn is_irreplaceable(index: Int, spans: [Span], target: Range, overlap: Int) -> Bool {
+  any at in target.start + 1..target.end + 1 { is_only_bridge(index, at, spans, target, overlap) }
+}
+
 pub spec fn is_obstacle(obstacle: Obstacle, spans: [Span], target: Range, overlap: Int) -> Bool {
   match obstacle {
     :gap(gap) => is_gap(gap, spans, target)

@@ -91,6 +91,9 @@ InvalidInput is Shown {
 export fn solve(spans: [Span], target: Range, overlap: Int, goal: Goal = :cheapest) -> Outcome
     fails InvalidInput {
   claim succeeds == rules.is_valid_input(spans, target, overlap)
+  claim if succeeds {
+    (result is :covered(_)) == rules.is_bridged(spans, target, overlap)
+  }
 
   claim if succeeds and result is :covered(cover) {
     rules.is_cover(cover.picks, spans, target, overlap)
@@ -103,6 +106,12 @@ export fn solve(spans: [Span], target: Range, overlap: Int, goal: Goal = :cheape
       if rules.is_cover(other, spans, target, overlap) {
         rules.is_no_worse(cover.cost, cover.picks.size, other, spans, goal)
       }
+    }
+  }
+
+  claim if succeeds and result is :covered(cover) {
+    every index: Size {
+      cover.irreplaceable.has(index) == rules.is_irreplaceable(index, spans, target, overlap)
     }
   }
 

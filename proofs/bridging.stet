@@ -1,9 +1,11 @@
-// Why a cover needs a span that bridges each position, and why an obstacle leaves one unbridged.
-import ../rules { bridges, has_bridge, is_bridged, is_cover, is_obstacle }
+// Why a cover needs a span that bridges each position, and what leaves one unbridged.
+import ../rules {
+  bridges, has_bridge, is_bridged, is_cover, is_irreplaceable, is_obstacle, is_only_bridge,
+}
 import ../spancover { Obstacle, Pick, Range, Span }
 
 // The last pick whose span starts before `at` bridges it.
-pub proof fn some_pick_bridges(at: Int, picks: [Pick], spans: [Span], target: Range, overlap: Int) {
+proof fn some_pick_bridges(at: Int, picks: [Pick], spans: [Span], target: Range, overlap: Int) {
   require is_cover(picks, spans, target, overlap), target.start < at <= target.end
   claim any pick in picks { bridges(spans[pick.span], at, target, overlap) }
 
@@ -32,6 +34,22 @@ pub proof fn obstacle_is_unbridged(obstacle: Obstacle, spans: [Span], target: Ra
     :gap(gap) => { prove not has_bridge(gap.end, spans, target, overlap) }
     :short_handover(short) => {
       prove not has_bridge(short.shared.start, spans, target, overlap)
+    }
+  }
+}
+
+pub proof fn removal_unbridges(index: Int, spans: [Span], target: Range, overlap: Int) {
+  require 0 <= index < spans.size
+  claim if is_bridged(spans, target, overlap) {
+    is_irreplaceable(index, spans, target, overlap)
+      != is_bridged(spans.without(index), target, overlap)
+  }
+
+  others = spans.without(index)
+  prove every i, span in spans { i == index or others.has(span) }
+  prove every at in target.start + 1..target.end + 1 {
+    if has_bridge(at, spans, target, overlap) {
+      is_only_bridge(index, at, spans, target, overlap) != has_bridge(at, others, target, overlap)
     }
   }
 }
