@@ -1,5 +1,6 @@
 // A law about two calls of `solve`. This file is only here for its proofs.
 import ./proofs/bridging { removal_unbridges }
+import ./rules { is_valid_input }
 import ./spancover { Goal, Outcome, Range, Span, solve }
 
 // A span is called irreplaceable exactly if the target is blocked once that span is removed.
@@ -11,6 +12,7 @@ pub fn solve_with_and_without(
   goal: Goal,
 ) -> (Outcome, Outcome) {
   require index < spans.size
+  claim succeeds == is_valid_input(spans, target, overlap)
   claim if succeeds and result.0 is :covered(cover) {
     cover.irreplaceable.has(index) == (result.1 is :blocked(_))
   }

@@ -90,6 +90,8 @@ InvalidInput is Shown {
 // covered by no spans. It takes O(n log n) time for n spans, however long the target is.
 export fn solve(spans: [Span], target: Range, overlap: Int, goal: Goal = :cheapest) -> Outcome
     fails InvalidInput {
+  claim never panics
+  claim terminates
   claim succeeds == rules.is_valid_input(spans, target, overlap)
   claim if succeeds {
     (result is :covered(_)) == rules.is_bridged(spans, target, overlap)
