@@ -1,7 +1,5 @@
 // Why a cover needs a span that bridges each position, and what leaves one unbridged.
-import ../rules {
-  bridges, has_bridge, is_bridged, is_cover, is_irreplaceable, is_obstacle, is_only_bridge,
-}
+import ../rules { bridges, has_bridge, is_bridged, is_cover, is_irreplaceable, is_obstacle }
 import ../spancover { Obstacle, Pick, Range, Span }
 
 // The last pick whose span starts before `at` bridges it.
@@ -43,13 +41,5 @@ pub proof fn removal_unbridges(index: Int, spans: [Span], target: Range, overlap
   claim if is_bridged(spans, target, overlap) {
     is_irreplaceable(index, spans, target, overlap)
       != is_bridged(spans.without(index), target, overlap)
-  }
-
-  others = spans.without(index)
-  prove every i, span in spans { i == index or others.has(span) }
-  prove every at in target.start + 1..target.end + 1 {
-    if has_bridge(at, spans, target, overlap) {
-      is_only_bridge(index, at, spans, target, overlap) != has_bridge(at, others, target, overlap)
-    }
   }
 }

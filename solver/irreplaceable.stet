@@ -5,7 +5,7 @@
 // spans only get fewer, so it's enough to look where each piece starts, and at the target's end.
 part proofs/leader
 
-import ../rules { bridges, has_bridge, is_bridged, is_irreplaceable, is_only_bridge }
+import ../rules { is_bridged, is_irreplaceable, is_only_bridge }
 import ./pieces { Piece }
 import ./problem { Problem }
 
@@ -29,7 +29,8 @@ pub fn find_irreplaceable(problem: Problem) -> List<Size> {
   var is_needed = List.filled(problem.spans.size, false)
   var leader = Leader { span: first.span, end: first.end, others_end: target.start }
   for at in 1..pieces.size {
-    invariant is_needed.size == spans.size and is_leader(leader, at, problem)
+    // The leader is all that the sweep needs to know about the pieces behind it.
+    invariant is_leader(leader, at, problem)
     invariant every index in 0..spans.size {
       if is_needed[index] { is_irreplaceable(index, spans, target, overlap) }
     }
@@ -45,7 +46,6 @@ pub fn find_irreplaceable(problem: Problem) -> List<Size> {
 
   proof only_the_leader_is_needed(leader, pieces.size, target.end, problem)
   if leader.others_end < target.end { is_needed[leader.span] = true }
-  prove is_marked_up_to(target.end, is_needed, problem)
   marked_indexes(is_needed)
 }
 

@@ -21,7 +21,6 @@ pub fn find_obstacles(problem: Problem) -> List<Obstacle> {
   // The furthest that any piece so far reaches, and the span that got there first.
   var reached = target.start, leader: Size? = none
   for done, piece in problem.pieces {
-    invariant target.start <= reached <= target.end
     invariant every i in 0..done { problem.pieces[i].end <= reached }
     invariant if leader is some(from) {
       from < spans.size
@@ -36,7 +35,6 @@ pub fn find_obstacles(problem: Problem) -> List<Obstacle> {
       reached == target.start
     }
 
-    invariant every obstacle in obstacles { is_obstacle(obstacle, spans, target, overlap) }
     invariant every at in target.start..reached {
       is_in_a_span(at, spans) or is_in_a_gap(at, obstacles)
     }

@@ -13,11 +13,6 @@ pub fn pieces_in(spans: [Span], target: Range) -> List<Piece> {
   var pieces = List<Piece>()
   for index, span in spans {
     invariant every piece in pieces { piece.span < index and is_piece_of(piece, spans, target) }
-    invariant every i in 0..index {
-      if has_some(spans[i], target) { pieces.has(piece_of(spans[i], i, target)) }
-    }
-
-    invariant has_no_span_twice(pieces)
 
     start = max(span.start, target.start)
     end = min(span.end, target.end)

@@ -5,7 +5,7 @@
 // the later ones, so it can be dropped for good, and a heap keeps the best of the rest on top.
 part proofs/routes
 
-import ../rules { cost_of, has_bridge, is_bridged, is_cover, is_no_worse }
+import ../rules { cost_of, is_bridged, is_cover, is_no_worse }
 import ../spancover { Goal, Pick }
 import ./pieces { Piece, is_piece_of, piece_of }
 import ./problem { Problem }
@@ -28,6 +28,8 @@ pub fn best_chain(problem: Problem, goal: Goal) -> List<Piece> {
   if target.start == target.end { return [] }
 
   var routes = List<Route>(), open = Heap<Route>()
+
+  // Only routes that fall short of this have been dropped.
   spec var passed = target.start
   for last, piece in problem.pieces {
     invariant routes.size == last and are_best_routes(routes, problem, goal)
@@ -108,7 +110,6 @@ fn trace_back(problem: Problem, routes: [Route], last: Size, goal: ProofOnly<Goa
   var chain: List<Piece> = [pieces[last]], at = last
   spec var needed = problem.target.end
   while routes[at].previous is some(previous) {
-    invariant at < routes.size and needed <= problem.target.end
     invariant is_best_reaching(routes[at], needed, routes, goal)
     invariant chain.size > 0 and chain[0] == pieces[last] and chain[chain.size - 1] == pieces[at]
     invariant every piece in chain { is_piece_of(piece, problem.spans, problem.target) }

@@ -48,6 +48,4 @@ proof fn only_the_leader_is_needed(leader: Leader, done: Int, position: Int, pro
       }
     }
   }
-
-  prove if position > target.start { has_bridge(position, spans, target, problem.overlap) }
 }

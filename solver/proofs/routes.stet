@@ -49,13 +49,6 @@ proof fn some_route_reaches(at: Int, routes: [Route], problem: Problem, goal: Go
   require are_best_routes(routes, problem, goal)
   require every i in routes.size..problem.pieces.size { problem.pieces[i].start >= at }
   claim any route in routes { route.end >= problem.reach_needed(at) }
-
-  prove has_bridge(at, problem.spans, problem.target, problem.overlap)
-
-  found = problem.pieces.find_where(
-    piece => piece.start < at and piece.end >= min(at + problem.overlap, problem.target.end)
-  )
-  prove found is some(i) and i < routes.size and routes[i].end >= problem.reach_needed(at)
 }
 
 // A new route is no better than the one that it extends, which every earlier piece could have had.
@@ -64,9 +57,6 @@ proof fn add_route(routes: [Route], route: Route, problem: Problem, goal: Goal) 
   require are_best_routes(routes, problem, goal)
   require route.last == routes.size and is_best_route(route, routes, problem, goal)
   claim are_best_routes(routes + [route], problem, goal)
-
-  prove is_best_route(route, routes + [route], problem, goal)
-  prove every earlier in routes { is_best_route(earlier, routes + [route], problem, goal) }
 }
 
 // The route that ends with a cover's pick at `at` is no worse than that cover is up to there.
@@ -86,11 +76,5 @@ proof fn some_route_keeps_up(
 
   span = picks[at].span
   prove problem.pieces.has(piece_of(problem.spans[span], span, problem.target))
-  prove cost_of(picks[..at + 1], problem.spans)
-    == cost_of(picks[..at], problem.spans) + problem.spans[span].cost
   if at > 0 { some_route_keeps_up(picks, at - 1, routes, problem, goal) }
-  if problem.pieces.find_where(piece => piece.span == span) is some(i) {
-    prove is_best_route(routes[i], routes, problem, goal)
-    prove is_no_worse(routes[i].cost, routes[i].count, picks[..at + 1], problem.spans, goal)
-  }
 }
