@@ -16,3 +16,12 @@
 4. A span is called irreplaceable exactly when I couldn't cover the target without it.
 5. I'm told that there's no cover only when there is none.
 6. Each gap or handover that's reported really prevents a cover, and no gap goes unreported.
+
+## Other rules
+- An empty target is covered by no spans, at no cost. An empty span is allowed, and never picked.
+- Overlap is required only between picks, and not at the target's two ends. So one span can cover a
+  target that's shorter than the overlap.
+- The stretches that two handovers share may overlap each other, so a span that only bridges a
+  handover can get a portion that's shorter than the overlap. It's never empty.
+- If covers tie on both cost and count, any of them may be returned, but the same input always gives
+  the same one.
