@@ -61,7 +61,7 @@ Or it returns `:blocked(obstacles)`, from left to right. Any one of them prevent
 | Obstacle | What it means |
 |-|-|
 | `:gap(range)` | No span has any of this part of the target. |
-| `:short_handover(short)` | The spans `from` and `to` meet, but what they have `shared` is too short, and no span extends past both ends of it. |
+| `:short_handover(short)` | The span `to` meets `from` and goes on past its end, but what they have `shared` is too short, and no span extends past both ends of it. |
 
 It takes O(n log n) time for n spans, however long the target is. A million spans took about 0.3
 seconds and 180 MB.

@@ -1,7 +1,7 @@
-// A law about two calls of `solve`. This file is only here for its proofs.
+// Laws about `solve`, and about the terms in its claims. This file is only here for its proofs.
 import ./proofs/bridging { removal_unbridges }
-import ./rules { is_valid_input }
-import ./spancover { Goal, Outcome, Range, Span, solve }
+import ./rules { is_short_handover, is_valid_input }
+import ./spancover { Goal, Outcome, Range, ShortHandover, Span, solve }
 
 // A span is called irreplaceable exactly if the target is blocked once that span is removed.
 pub fn solve_with_and_without(
@@ -21,4 +21,14 @@ pub fn solve_with_and_without(
   _ = others.remove(index)
   proof removal_unbridges(index, spans, target, overlap)
   (solve(spans, target, overlap, goal), solve(others, target, overlap, goal))
+}
+
+// A span that ends with another takes nothing over from it. Only the gap 50..60 is to blame here.
+pub proof fn gap_is_no_short_handover(short: ShortHandover, spans: [Span]) {
+  require spans == [
+    Span { start: 0, end: 50, cost: 1 },
+    Span { start: 48, end: 50, cost: 1 },
+    Span { start: 60, end: 100, cost: 1 },
+  ]
+  claim not is_short_handover(short, spans, Range { start: 0, end: 100 }, 5)
 }

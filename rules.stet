@@ -114,6 +114,8 @@ pub spec fn is_gap(gap: Range, spans: [Span], target: Range) -> Bool {
     and every span in spans { not has_some(span, gap) }
 }
 
+// `to` starts after `from` and goes on past its end, but they share too little, and no span extends
+// past both ends of what they share.
 pub spec fn is_short_handover(
   short: ShortHandover,
   spans: [Span],
@@ -126,6 +128,7 @@ pub spec fn is_short_handover(
     and short.from < spans.size
     and short.to < spans.size
     and spans[short.from].start < spans[short.to].start
+    and spans[short.from].end < spans[short.to].end
     and shared == shared_by(spans[short.from], spans[short.to])
     and every span in spans { span.start >= shared.start or span.end <= shared.end }
 }

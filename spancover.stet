@@ -54,8 +54,9 @@ pub type Obstacle =
   | gap(Range)
   | short_handover(ShortHandover)
 
-// Two spans that meet, but share less than the required overlap, where no span extends past both
-// ends of what they share. `shared` is empty if they only touch.
+// The span `to` meets `from` and goes on past its end, but they share less than the required
+// overlap, and no span extends past both ends of what they share. `shared` is empty if they only
+// touch.
 pub data ShortHandover { from: Size, to: Size, shared: Range }
 
 Obstacle is Shown {

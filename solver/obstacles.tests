@@ -36,6 +36,10 @@ test "a bridge that's too short leaves a short handover on each side" {
     == ["spans 0 and 1 share only 48..50", "spans 1 and 2 share only 51..54"]
 }
 
+test "a span that ends with the one before it isn't blamed for the gap after them" {
+  expect report([(0, 50), (48, 50), (60, 100)], 5) == ["no span covers 50..60"]
+}
+
 test "short spans at the target's edges aren't blamed" {
   expect report([(-20, 2), (0, 100), (98, 120)], 10).is_empty()
 }
