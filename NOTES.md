@@ -15,7 +15,7 @@
 3. No other cover is cheaper than the one I get, or has fewer spans if I asked for the fewest.
 4. A span is called irreplaceable exactly when I couldn't cover the target without it.
 5. I'm told that there's no cover only when there is none.
-6. Each gap or handover that's reported really prevents a cover, and no gap goes unreported.
+6. Each gap or handover that's reported really prevents a cover, and none goes unreported.
 
 ## Other rules
 - An empty target is covered by no spans, at no cost. An empty span is allowed, and never picked.
@@ -23,5 +23,6 @@
   target that's shorter than the overlap.
 - The stretches that two handovers share may overlap each other, so a span that only bridges a
   handover can get a portion that's shorter than the overlap. It's never empty.
+- If several pairs of spans share the same short stretch, it's reported once, with one such pair.
 - If covers tie on both cost and count, any of them may be returned, but the same input always gives
   the same one.

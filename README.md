@@ -73,13 +73,14 @@ For every input:
 - The cost is the picks' total, and no other cover is better by your goal or its tiebreak.
 - A span is called irreplaceable exactly if the target is blocked once that span is removed.
 - The answer is `:blocked` only if no cover exists, and then it has at least one obstacle. Each is
-  what the table says and prevents a cover, and every position that no span has is in a reported gap.
+  what the table says and prevents a cover. Every position that no span has is in a reported gap,
+  and every stretch where a handover is short is reported.
 - `solve` always ends, never panics, and fails on just the input that's listed above.
 
 The claims are on `solve` and in proved.stet, and rules.stet defines their terms.
 
 ## What's only tested
-That every short handover is reported, that each gap is reported whole, and that the obstacles and
+That each gap is reported whole, and that the obstacles and
 the irreplaceable spans are in order with no repeats. Those are compared with a model that tries
 every sequence of spans. Which error a bad input gets, and the messages, have example tests. The
 running time is only measured, by test/large.stet.

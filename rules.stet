@@ -133,6 +133,26 @@ pub spec fn is_short_handover(
     and every span in spans { span.start >= shared.start or span.end <= shared.end }
 }
 
+// Several pairs of spans can share the same short stretch, and it's enough to name one of them.
+pub spec fn has_every_short_handover(
+  obstacles: [Obstacle],
+  spans: [Span],
+  target: Range,
+  overlap: Int,
+) -> Bool {
+  every short: ShortHandover {
+    if is_short_handover(short, spans, target, overlap) {
+      has_short_handover_at(short.shared, obstacles)
+    }
+  }
+}
+
+pub spec fn has_short_handover_at(shared: Range, obstacles: [Obstacle]) -> Bool {
+  any obstacle in obstacles {
+    obstacle is :short_handover(short) and short.shared == shared
+  }
+}
+
 pub spec fn is_in_a_gap(at: Int, obstacles: [Obstacle]) -> Bool {
   any obstacle in obstacles { obstacle is :gap(gap) and gap.start <= at < gap.end }
 }

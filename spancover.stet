@@ -118,11 +118,12 @@ export fn solve(spans: [Span], target: Range, overlap: Int, goal: Goal = :cheape
     }
   }
 
-  // It's blocked only if no cover exists. Each obstacle is real, and no gap is left out.
+  // It's blocked only if no cover exists. Each obstacle is real, and none is left out.
   claim if succeeds and result is :blocked(found) {
     not found.is_empty()
       and (every picks: List<Pick> { not rules.is_cover(picks, spans, target, overlap) })
       and (every obstacle in found { rules.is_obstacle(obstacle, spans, target, overlap) })
+      and rules.has_every_short_handover(found, spans, target, overlap)
       and every at in target.start..target.end {
         rules.is_in_a_span(at, spans) or rules.is_in_a_gap(at, found)
       }

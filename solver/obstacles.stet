@@ -1,5 +1,8 @@
 // Finds what prevents a cover.
-import ../rules { has_bridge, is_bridged, is_in_a_gap, is_in_a_span, is_obstacle }
+import ../rules {
+  has_bridge, has_every_short_handover, has_short_handover_at, is_bridged, is_in_a_gap,
+  is_in_a_span, is_obstacle, is_short_handover,
+}
 import ../spancover { Obstacle, Range, ShortHandover }
 import ./problem { Problem }
 
@@ -13,6 +16,7 @@ pub fn find_obstacles(problem: Problem) -> List<Obstacle> {
     is_in_a_span(at, spans) or is_in_a_gap(at, result)
   }
 
+  claim has_every_short_handover(result, spans, problem.target, overlap)
   claim if result.is_empty() { is_bridged(spans, problem.target, overlap) }
 
   target = problem.target
@@ -37,6 +41,12 @@ pub fn find_obstacles(problem: Problem) -> List<Obstacle> {
 
     invariant every at in target.start..reached {
       is_in_a_span(at, spans) or is_in_a_gap(at, obstacles)
+    }
+
+    invariant every short: ShortHandover {
+      if is_short_handover(short, spans, target, overlap) and short.shared.end < reached {
+        has_short_handover_at(short.shared, obstacles)
+      }
     }
 
     invariant if obstacles.is_empty() {
