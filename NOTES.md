@@ -16,6 +16,7 @@
 4. A span is called irreplaceable exactly when I couldn't cover the target without it.
 5. I'm told that there's no cover only when there is none.
 6. Each gap or handover that's reported really prevents a cover, and none goes unreported.
+7. Once I've mended all that was reported, I get a cover.
 
 ## Other rules
 - An empty target is covered by no spans, at no cost. An empty span is allowed, and never picked.

@@ -75,6 +75,9 @@ For every input:
 - The answer is `:blocked` only if no cover exists, and then it has at least one obstacle. Each is
   what the table says and prevents a cover. Every position that no span has is in a reported gap,
   and every stretch where a handover is short is reported.
+- If you mend every listed obstacle, by adding a span that has the required overlap with what's on
+  each side of it (or reaches the target's edge there), you get a cover. If the spans that you add
+  leave one of them alone, you're still blocked.
 - `solve` always ends, never panics, and fails on just the input that's listed above.
 
 The claims are on `solve` and in proved.stet, and rules.stet defines their terms.

@@ -1,7 +1,7 @@
 // Laws about `solve`, and about the terms in its claims. This file is only here for its proofs.
-import ./proofs/bridging { removal_unbridges }
-import ./rules { is_short_handover, is_valid_input }
-import ./spancover { Goal, Outcome, Range, ShortHandover, Span, solve }
+import ./proofs/bridging { obstacle_is_unbridged, removal_unbridges }
+import ./rules { has_some, is_bridged, is_obstacle, is_short_handover, is_valid_input }
+import ./spancover { Goal, Obstacle, Outcome, Range, ShortHandover, Span, solve }
 
 // A span is called irreplaceable exactly if the target is blocked once that span is removed.
 pub fn solve_with_and_without(
@@ -21,6 +21,72 @@ pub fn solve_with_and_without(
   _ = others.remove(index)
   proof removal_unbridges(index, spans, target, overlap)
   (solve(spans, target, overlap, goal), solve(others, target, overlap, goal))
+}
+
+// Someone who's blocked finds more spans, and tries again.
+pub fn solve_before_and_after_adding(
+  added: [Span],
+  spans: [Span],
+  target: Range,
+  overlap: Int,
+  goal: Goal,
+) -> (Outcome, Outcome) {
+  claim succeeds
+    == (is_valid_input(spans, target, overlap) and is_valid_input(added, target, overlap))
+
+  // If they've mended all that they were told of, nothing else blocks them.
+  claim if succeeds and result.0 is :blocked(found) {
+    if (every obstacle in found {
+      any span in added { mends(span, obstacle, target, overlap) }
+    }) {
+      result.1 is :covered(_)
+    }
+  }
+
+  // They weren't told of anything that they could have ignored.
+  claim if succeeds and result.0 is :blocked(found) {
+    every obstacle in found {
+      if (every span in added { leaves_alone(span, obstacle) }) { result.1 is :blocked(_) }
+    }
+  }
+
+  before = solve(spans, target, overlap, goal)
+  prove if before is :blocked(found) {
+    every obstacle in found {
+      if (every span in added { leaves_alone(span, obstacle) }) {
+        is_obstacle(obstacle, spans + added, target, overlap)
+      }
+    }
+  }
+
+  prove every obstacle: Obstacle {
+    if is_obstacle(obstacle, spans + added, target, overlap) {
+      not is_bridged(spans + added, target, overlap)
+    }
+  } by {
+    obstacle_is_unbridged(obstacle, spans + added, target, overlap)
+  }
+
+  (before, solve(spans + added, target, overlap, goal))
+}
+
+// The span has the required overlap with what's on each side of the obstacle, or else it reaches
+// the target's edge on that side.
+spec fn mends(span: Span, obstacle: Obstacle, target: Range, overlap: Int) -> Bool {
+  (left_end, right_start) = match obstacle {
+    :gap(gap) => (gap.start, gap.end)
+    :short_handover(short) => (short.shared.end, short.shared.start)
+  }
+
+  span.start <= max(left_end - overlap, target.start)
+    and span.end >= min(right_start + overlap, target.end)
+}
+
+spec fn leaves_alone(span: Span, obstacle: Obstacle) -> Bool {
+  match obstacle {
+    :gap(gap) => not has_some(span, gap)
+    :short_handover(short) => span.start >= short.shared.start or span.end <= short.shared.end
+  }
 }
 
 // A span that ends with another takes nothing over from it. Only the gap 50..60 is to blame here.

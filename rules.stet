@@ -153,6 +153,29 @@ pub spec fn has_short_handover_at(shared: Range, obstacles: [Obstacle]) -> Bool 
   }
 }
 
+// The obstacle accounts for there being no bridge of `at`.
+pub spec fn explains(obstacle: Obstacle, at: Int, overlap: Int) -> Bool {
+  match obstacle {
+    :gap(gap) => gap.start - overlap < at <= gap.end
+    :short_handover(short) => short.shared.end - overlap < at <= short.shared.start
+  }
+}
+
+pub spec fn is_bridged_apart_from(
+  obstacles: [Obstacle],
+  spans: [Span],
+  target: Range,
+  overlap: Int,
+) -> Bool {
+  every at in target.start + 1..target.end + 1 {
+    has_bridge(at, spans, target, overlap) or is_explained(at, obstacles, overlap)
+  }
+}
+
+pub spec fn is_explained(at: Int, obstacles: [Obstacle], overlap: Int) -> Bool {
+  any obstacle in obstacles { explains(obstacle, at, overlap) }
+}
+
 pub spec fn is_in_a_gap(at: Int, obstacles: [Obstacle]) -> Bool {
   any obstacle in obstacles { obstacle is :gap(gap) and gap.start <= at < gap.end }
 }

@@ -129,6 +129,11 @@ export fn solve(spans: [Span], target: Range, overlap: Int, goal: Goal = :cheape
       }
   }
 
+  // Nothing else stands in the way, so proved.stet can show that mending these is enough.
+  claim if succeeds and result is :blocked(found) {
+    rules.is_bridged_apart_from(found, spans, target, overlap)
+  }
+
   problem = Problem(spans, target, overlap)
   obstacles = find_obstacles(problem)
   if not obstacles.is_empty() {

@@ -1,7 +1,7 @@
 // Finds what prevents a cover.
 import ../rules {
-  has_bridge, has_every_short_handover, has_short_handover_at, is_bridged, is_in_a_gap,
-  is_in_a_span, is_obstacle, is_short_handover,
+  has_bridge, has_every_short_handover, has_short_handover_at, is_bridged_apart_from, is_explained,
+  is_in_a_gap, is_in_a_span, is_obstacle, is_short_handover,
 }
 import ../spancover { Obstacle, Range, ShortHandover }
 import ./problem { Problem }
@@ -17,7 +17,7 @@ pub fn find_obstacles(problem: Problem) -> List<Obstacle> {
   }
 
   claim has_every_short_handover(result, spans, problem.target, overlap)
-  claim if result.is_empty() { is_bridged(spans, problem.target, overlap) }
+  claim is_bridged_apart_from(result, spans, problem.target, overlap)
 
   target = problem.target
   var obstacles = List<Obstacle>()
@@ -49,9 +49,9 @@ pub fn find_obstacles(problem: Problem) -> List<Obstacle> {
       }
     }
 
-    invariant if obstacles.is_empty() {
-      every at in target.start + 1..target.end + 1 {
-        if min(at + overlap, target.end) <= reached { has_bridge(at, spans, target, overlap) }
+    invariant every at in target.start + 1..target.end + 1 {
+      if min(at + overlap, target.end) <= reached {
+        has_bridge(at, spans, target, overlap) or is_explained(at, obstacles, overlap)
       }
     }
 

@@ -115,6 +115,22 @@ fn Puzzle.check_obstacles(self, obstacles: [Obstacle]) {
   expect short_overlaps == @short_overlaps()
 }
 
+// The shortest span that has the required overlap on both sides of the obstacle.
+fn Puzzle.patch_for(self, obstacle: Obstacle) -> Span {
+  (left_end, right_start) = match obstacle {
+    :gap(gap) => (gap.start, gap.end)
+    :short_handover(short) => (@spans[short.from].end, @spans[short.to].start)
+  }
+
+  start = max(left_end - @overlap, @target.start)
+  Span { start, end: min(right_start + @overlap, @target.end), cost: 1 }
+}
+
+fn Puzzle.check_mending(self, obstacles: [Obstacle]) {
+  patches = obstacles.map(obstacle => @patch_for(obstacle))
+  expect solve(@spans + patches, @target, @overlap) is :covered(_)
+}
+
 fn Puzzle.check(self) {
   covers = @covers([])
   indexes = positions(Range { start: 0, end: @spans.size })
@@ -132,6 +148,7 @@ fn Puzzle.check(self) {
       :blocked(obstacles) => {
         expect covers.is_empty()
         @check_obstacles(obstacles)
+        @check_mending(obstacles)
       }
     }
   }
