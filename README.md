@@ -60,7 +60,7 @@ Or it returns `:blocked(obstacles)`, from left to right. Any one of them prevent
 
 | Obstacle | What it means |
 |-|-|
-| `:gap(range)` | No span has any of this part of the target. |
+| `:gap(range)` | No span has any of this part of the target, which runs to a span or the target's edge on both sides. |
 | `:short_handover(short)` | The span `to` meets `from` and goes on past its end, but what they have `shared` is too short, and no span extends past both ends of it. |
 
 It takes O(n log n) time for n spans, however long the target is. A million spans took about 0.3
@@ -83,7 +83,7 @@ For every input:
 The claims are on `solve` and in proved.stet, and rules.stet defines their terms.
 
 ## What's only tested
-That each gap is reported whole, and that the obstacles and
+That the obstacles and
 the irreplaceable spans are in order with no repeats. Those are compared with a model that tries
 every sequence of spans. Which error a bad input gets, and the messages, have example tests. The
 running time is only measured, by test/large.stet.

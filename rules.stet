@@ -109,8 +109,11 @@ pub spec fn is_obstacle(obstacle: Obstacle, spans: [Span], target: Range, overla
   }
 }
 
+// No span has any of it, and it's whole: each side of it is a span or the target's edge.
 pub spec fn is_gap(gap: Range, spans: [Span], target: Range) -> Bool {
   target.start <= gap.start < gap.end <= target.end
+    and (gap.start == target.start or is_in_a_span(gap.start - 1, spans))
+    and (gap.end == target.end or is_in_a_span(gap.end, spans))
     and every span in spans { not has_some(span, gap) }
 }
 

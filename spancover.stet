@@ -50,7 +50,8 @@ pub data Handover { from: Size, to: Size, at: Int, shared: Range }
 
 // Something that's enough by itself to prevent a cover.
 pub type Obstacle =
-  // No span has any of this part of the target.
+  // No span has any of this part of the target, which runs to a span or the target's edge on both
+  // sides.
   | gap(Range)
   | short_handover(ShortHandover)
 

@@ -17,6 +17,11 @@ test "an empty span doesn't split a gap" {
   expect report([(0, 40), (50, 50), (60, 100)], 0) == ["no span covers 40..60"]
 }
 
+test "a span outside the target doesn't widen a gap" {
+  expect report([(-20, -10), (40, 60), (110, 120)], 5)
+    == ["no span covers 0..40", "no span covers 60..100"]
+}
+
 test "exactly the required overlap is enough" {
   expect report([(0, 55), (50, 100)], 5).is_empty()
   expect report([(0, 55), (50, 100)], 6) == ["spans 0 and 1 share only 50..55"]
