@@ -54,7 +54,7 @@ It returns `:covered(cover)`, which has:
 | `picks` | The chosen spans from left to right, each with its `portion` of the target |
 | `handovers` | For each two neighbors, `from` and `to`: the range they have `shared`, and its middle, `at`, where one takes over |
 | `cost` | The total, as an i128 so that it can't overflow |
-| `irreplaceable` | The spans that every cover needs, at any cost |
+| `irreplaceable` | The spans that every cover needs, at any cost, in order of their indexes |
 
 Or it returns `:blocked(obstacles)`, from left to right. Any one of them prevents a cover:
 
@@ -78,12 +78,11 @@ For every input:
 - If you mend every listed obstacle, by adding a span that has the required overlap with what's on
   each side of it (or reaches the target's edge there), you get a cover. If the spans that you add
   leave one of them alone, you're still blocked.
+- The obstacles go from left to right and the irreplaceable spans by index, with no repeats.
 - `solve` always ends, never panics, and fails on just the input that's listed above.
 
 The claims are on `solve` and in proved.stet, and rules.stet defines their terms.
 
 ## What's only tested
-That the obstacles and
-the irreplaceable spans are in order with no repeats. Those are compared with a model that tries
-every sequence of spans. Which error a bad input gets, and the messages, have example tests. The
-running time is only measured, by test/large.stet.
+Which error a bad input gets, and the messages, have example tests. The running time is only
+measured, by test/large.stet.

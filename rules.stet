@@ -102,6 +102,12 @@ pub spec fn is_irreplaceable(index: Int, spans: [Span], target: Range, overlap: 
   any at in target.start + 1..target.end + 1 { is_only_bridge(index, at, spans, target, overlap) }
 }
 
+pub spec fn is_increasing(indexes: [Size]) -> Bool {
+  every j in 0..indexes.size {
+    every i in 0..j { indexes[i] < indexes[j] }
+  }
+}
+
 pub spec fn is_obstacle(obstacle: Obstacle, spans: [Span], target: Range, overlap: Int) -> Bool {
   match obstacle {
     :gap(gap) => is_gap(gap, spans, target)
@@ -177,6 +183,23 @@ pub spec fn is_bridged_apart_from(
 
 pub spec fn is_explained(at: Int, obstacles: [Obstacle], overlap: Int) -> Bool {
   any obstacle in obstacles { explains(obstacle, at, overlap) }
+}
+
+// Each obstacle starts and ends later than those before it, so no stretch is listed twice.
+pub spec fn is_left_to_right(obstacles: [Obstacle]) -> Bool {
+  every j in 0..obstacles.size {
+    every i in 0..j {
+      stretch_of(obstacles[i]).start < stretch_of(obstacles[j]).start
+        and stretch_of(obstacles[i]).end < stretch_of(obstacles[j]).end
+    }
+  }
+}
+
+pub spec fn stretch_of(obstacle: Obstacle) -> Range {
+  match obstacle {
+    :gap(gap) => gap
+    :short_handover(short) => short.shared
+  }
 }
 
 pub spec fn is_in_a_gap(at: Int, obstacles: [Obstacle]) -> Bool {

@@ -135,6 +135,14 @@ export fn solve(spans: [Span], target: Range, overlap: Int, goal: Goal = :cheape
     rules.is_bridged_apart_from(found, spans, target, overlap)
   }
 
+  // Each list is in order, with no repeats.
+  claim if succeeds {
+    match result {
+      :covered(cover) => rules.is_increasing(cover.irreplaceable)
+      :blocked(found) => rules.is_left_to_right(found)
+    }
+  }
+
   problem = Problem(spans, target, overlap)
   obstacles = find_obstacles(problem)
   if not obstacles.is_empty() {

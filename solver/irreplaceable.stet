@@ -5,7 +5,7 @@
 // spans only get fewer, so it's enough to look where each piece starts, and at the target's end.
 part proofs/leader
 
-import ../rules { is_bridged, is_irreplaceable, is_only_bridge }
+import ../rules { is_bridged, is_increasing, is_irreplaceable, is_only_bridge }
 import ./pieces { Piece }
 import ./problem { Problem }
 
@@ -18,6 +18,7 @@ pub fn find_irreplaceable(problem: Problem) -> List<Size> {
   spec overlap = problem.overlap
 
   proved require is_bridged(spans, problem.target, overlap)
+  claim is_increasing(result)
   claim every index: Size {
     result.has(index) == is_irreplaceable(index, spans, problem.target, overlap)
   }
@@ -58,6 +59,7 @@ fn Leader.after(self, piece: Piece) -> Leader {
 }
 
 fn marked_indexes(marks: [Bool]) -> List<Size> {
+  claim is_increasing(result)
   claim every index: Size { result.has(index) == (index < marks.size and marks[index]) }
 
   var indexes = List<Size>()

@@ -1,7 +1,7 @@
 // Finds what prevents a cover.
 import ../rules {
   has_bridge, has_every_short_handover, has_short_handover_at, is_bridged_apart_from, is_explained,
-  is_in_a_gap, is_in_a_span, is_obstacle, is_short_handover,
+  is_in_a_gap, is_in_a_span, is_left_to_right, is_obstacle, is_short_handover, stretch_of,
 }
 import ../spancover { Obstacle, Range, ShortHandover }
 import ./problem { Problem }
@@ -18,6 +18,7 @@ pub fn find_obstacles(problem: Problem) -> List<Obstacle> {
 
   claim has_every_short_handover(result, spans, problem.target, overlap)
   claim is_bridged_apart_from(result, spans, problem.target, overlap)
+  claim is_left_to_right(result)
 
   target = problem.target
   var obstacles = List<Obstacle>()
@@ -53,6 +54,14 @@ pub fn find_obstacles(problem: Problem) -> List<Obstacle> {
       if min(at + overlap, target.end) <= reached {
         has_bridge(at, spans, target, overlap) or is_explained(at, obstacles, overlap)
       }
+    }
+
+    // The next obstacle will start after the leader does, and end no earlier than it.
+    invariant is_left_to_right(obstacles)
+    invariant every obstacle in obstacles {
+      stretch_of(obstacle).end < reached
+        and leader is some(from)
+        and stretch_of(obstacle).start <= max(spans[from].start, target.start)
     }
 
     // A piece that lies inside the leader can do nothing that the leader can't.
