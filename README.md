@@ -79,10 +79,10 @@ For every input:
   each side of it (or reaches the target's edge there), you get a cover. If the spans that you add
   leave one of them alone, you're still blocked.
 - The obstacles go from left to right and the irreplaceable spans by index, with no repeats.
-- `solve` always ends, never panics, and fails on just the input that's listed above.
+- `solve` always ends, never panics, and fails on just the input that's listed above. The error
+  names a fault that the input really has, and the span that has it.
 
 The claims are on `solve` and in proved.stet, and rules.stet defines their terms.
 
 ## What's only tested
-Which error a bad input gets, and the messages, have example tests. The running time is only
-measured, by test/large.stet.
+The messages have example tests. The running time is only measured, by test/large.stet.

@@ -2,12 +2,22 @@
 
 pub module
 
-import ./spancover { Goal, Handover, Obstacle, Pick, Range, ShortHandover, Span }
+import ./spancover { Goal, Handover, InvalidInput, Obstacle, Pick, Range, ShortHandover, Span }
 
 pub spec fn is_valid_input(spans: [Span], target: Range, overlap: Int) -> Bool {
   target.start <= target.end
     and overlap >= 0
     and every span in spans { span.start <= span.end and span.cost >= 0 }
+}
+
+// The input really has the fault that the refusal names.
+pub spec fn is_fault_of(refusal: InvalidInput, spans: [Span], target: Range, overlap: Int) -> Bool {
+  match refusal {
+    :backward_target => target.end < target.start
+    :negative_overlap => overlap < 0
+    :backward_span(index) => index < spans.size and spans[index].end < spans[index].start
+    :negative_cost(index) => index < spans.size and spans[index].cost < 0
+  }
 }
 
 // The portions tile the target, each lies inside its own span, and each span overlaps the next.

@@ -95,6 +95,7 @@ export fn solve(spans: [Span], target: Range, overlap: Int, goal: Goal = :cheape
   claim never panics
   claim terminates
   claim succeeds == rules.is_valid_input(spans, target, overlap)
+  claim if fails InvalidInput(refusal) { rules.is_fault_of(refusal, spans, target, overlap) }
   claim if succeeds {
     (result is :covered(_)) == rules.is_bridged(spans, target, overlap)
   }

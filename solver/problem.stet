@@ -1,5 +1,5 @@
 // The caller's input, checked and ready for the sweeps.
-import ../rules { is_valid_input }
+import ../rules { is_fault_of, is_valid_input }
 import ../spancover { InvalidInput, Range, Span }
 import ./pieces { Piece, are_pieces_of, is_in_order, pieces_in }
 
@@ -14,6 +14,7 @@ pub type Problem {
 
 pub fn Problem.new(spans: [Span], target: Range, overlap: Int) -> Problem fails InvalidInput {
   claim succeeds == is_valid_input(spans, target, overlap)
+  claim if fails InvalidInput(refusal) { is_fault_of(refusal, spans, target, overlap) }
   claim if succeeds {
     result.spans == spans and result.target == target and result.overlap == overlap
   }
