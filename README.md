@@ -85,4 +85,4 @@ For every input:
 The claims are on `solve` and in proved.stet, and rules.stet defines their terms.
 
 ## What's only tested
-The messages have example tests. The running time is only measured, by test/large.stet.
+The default goal and the messages have example tests. The running time is only measured, by test/large.stet.

@@ -23,6 +23,12 @@ test "each span hands over in the middle of what it shares with the next" {
   ]
 }
 
+test "the goal is the cheapest cover unless another is given" {
+  spans = [span(0, 100, 9), span(0, 60), span(50, 100)]
+  expect cover_of(spans, event, 5).cost == 2
+  expect solve(spans, event, 5, :fewest) is :covered(cover) and cover.cost == 9
+}
+
 test "a handover rounds down at negative positions too" {
   expect cover_of([span(-10, -3), span(-6, 0)], range(-10, 0), 3).handovers[0].at == -5
 }
