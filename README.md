@@ -71,7 +71,8 @@ For every input:
 - The portions tile the target exactly, and each lies inside its own span.
 - Neighboring picks share at least the required overlap, and hand over in the middle of it.
 - The cost is the picks' total, and no other cover is better by your goal or its tiebreak.
-- A span is called irreplaceable exactly if the target is blocked once that span is removed.
+- A span is called irreplaceable exactly if the target is blocked once that span is removed. Every
+  possible cover picks such a span.
 - The answer is `:blocked` only if no cover exists, and then it has at least one obstacle. Each is
   what the table says and prevents a cover. Every position that no span has is in a reported gap,
   and every stretch where a handover is short is reported.

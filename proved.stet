@@ -1,7 +1,7 @@
 // Laws about `solve`, and about the terms in its claims. This file is only here for its proofs.
-import ./proofs/bridging { obstacle_is_unbridged, removal_unbridges }
-import ./rules { has_some, is_bridged, is_obstacle, is_short_handover, is_valid_input }
-import ./spancover { Goal, Obstacle, Outcome, Range, ShortHandover, Span, solve }
+import ./proofs/bridging { every_cover_picks, obstacle_is_unbridged, removal_unbridges }
+import ./rules { has_some, is_bridged, is_cover, is_obstacle, is_short_handover, is_valid_input }
+import ./spancover { Goal, Obstacle, Outcome, Pick, Range, ShortHandover, Span, solve }
 
 // A span is called irreplaceable exactly if the target is blocked once that span is removed.
 pub fn solve_with_and_without(
@@ -17,6 +17,16 @@ pub fn solve_with_and_without(
     cover.irreplaceable.has(index) == (result.1 is :blocked(_))
   }
 
+  // Then any cover at all picks it, however that cover was found.
+  claim if succeeds and result.0 is :covered(cover) and cover.irreplaceable.has(index) {
+    every picks: List<Pick> {
+      if is_cover(picks, spans, target, overlap) {
+        any pick in picks { pick.span == index }
+      }
+    }
+  }
+
+  proof every_cover_picks(index, spans, target, overlap)
   var others = copy spans
   _ = others.remove(index)
   proof removal_unbridges(index, spans, target, overlap)

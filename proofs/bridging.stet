@@ -36,6 +36,26 @@ pub proof fn obstacle_is_unbridged(obstacle: Obstacle, spans: [Span], target: Ra
   }
 }
 
+pub proof fn every_cover_picks(index: Int, spans: [Span], target: Range, overlap: Int) {
+  claim if is_irreplaceable(index, spans, target, overlap) {
+    every picks: List<Pick> {
+      if is_cover(picks, spans, target, overlap) {
+        any pick in picks { pick.span == index }
+      }
+    }
+  }
+
+  prove every picks: List<Pick> {
+    every at in target.start + 1..target.end + 1 {
+      if is_cover(picks, spans, target, overlap) {
+        any pick in picks { bridges(spans[pick.span], at, target, overlap) }
+      }
+    }
+  } by {
+    some_pick_bridges(at, picks, spans, target, overlap)
+  }
+}
+
 pub proof fn removal_unbridges(index: Int, spans: [Span], target: Range, overlap: Int) {
   require 0 <= index < spans.size
   claim if is_bridged(spans, target, overlap) {
