@@ -66,6 +66,10 @@ Or it returns `:blocked(obstacles)`, from left to right. Any one of them prevent
 It takes O(n log n) time for n spans, however long the target is. A million spans took about 0.3
 seconds and 180 MB.
 
+## From other languages
+Build it with `stet release spancover.stet --lib python -o DIR`, or another language in place of
+`python`. tests/hosts/ has calls to copy.
+
 ## What's proved
 For every input:
 - The portions tile the target exactly, and each lies inside its own span.
@@ -86,4 +90,7 @@ For every input:
 The claims are on `solve` and in proved.stet, and rules.stet defines their terms.
 
 ## What's only tested
-The default goal and the messages have example tests. The running time is only measured, by test/large.stet.
+- The default goal and the messages have example tests.
+- The proofs stop at the code that copies values to and from another language. The scripts in test/
+  call `solve` from Python.
+- The running time is only measured, by test/large.stet.
