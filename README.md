@@ -70,6 +70,9 @@ seconds and 180 MB.
 Build it with `stet release spancover.stet --lib python -o DIR`, or another language in place of
 `python`. tests/hosts/ has calls to copy.
 
+In JavaScript, keep positions below 2^53 in size, since `solve` throws rather than round a larger one.
+A total cost of 2^53 or more arrives as a bigint.
+
 ## What's proved
 For every input:
 - The portions tile the target exactly, and each lies inside its own span.
@@ -92,5 +95,5 @@ The claims are on `solve` and in proved.stet, and rules.stet defines their terms
 ## What's only tested
 - The default goal and the messages have example tests.
 - The proofs stop at the code that copies values to and from another language. The scripts in test/
-  call `solve` from Python.
+  call `solve` from Python and JavaScript, both as `js` and as `wasm`.
 - The running time is only measured, by test/large.stet.

@@ -1,0 +1,60 @@
+// Calls solve from JavaScript. test/javascript.sh puts this file beside each build's index.js.
+import assert from "node:assert/strict";
+import test from "node:test";
+import { AnswerLost, InvalidArgument, InvalidInput, solve } from "./index.js";
+
+const span = (start, end, cost = 1) => ({ start, end, cost });
+const range = (start, end) => ({ start, end });
+
+const event = range(0, 100);
+const spans = [span(50, 100, 4), span(0, 60, 5), span(-10, 120, 20)];
+const high = Number.MAX_SAFE_INTEGER;
+
+test("the default goal is the cheapest cover", () => {
+  assert.deepEqual(solve(spans, event, 5), {
+    tag: "covered",
+    value: {
+      picks: [{ span: 1, portion: range(0, 55) }, { span: 0, portion: range(55, 100) }],
+      handovers: [{ from: 1, to: 0, at: 55, shared: range(50, 60) }],
+      cost: 9,
+      irreplaceable: [],
+    },
+  });
+});
+
+test("the fewest spans can be asked for", () => {
+  assert.deepEqual(solve(spans, event, 5, "fewest").value.picks, [{ span: 2, portion: event }]);
+});
+
+test("both kinds of obstacle arrive", () => {
+  assert.deepEqual(solve([span(80, 100), span(28, 60), span(0, 30)], event, 5), {
+    tag: "blocked",
+    value: [
+      { tag: "short_handover", value: { from: 2, to: 1, shared: range(28, 30) } },
+      { tag: "gap", value: range(60, 80) },
+    ],
+  });
+});
+
+test("sums that a number can't hold are exact", () => {
+  const chain = [span(-high, -3, high), span(-6, high - 1, high), span(high - 4, high, high)];
+  const cover = solve(chain, range(-high, high), 3).value;
+  assert.deepEqual(cover.handovers.map((handover) => handover.at), [-5, high - 3]);
+  assert.equal(cover.cost, 3n * BigInt(high));
+  assert.deepEqual(cover.irreplaceable, [0, 1, 2]);
+});
+
+test("a position is never rounded, on its way in or out", () => {
+  assert.throws(() => solve([span(0, 99.5)], event, 0), InvalidArgument);
+  assert.throws(() => solve([span(0, 2 ** 53)], event, 0), InvalidArgument);
+  assert.throws(() => solve([], range(0, 2n ** 53n + 1n), 0), AnswerLost);
+});
+
+test("a refusal is thrown with its case, its span and its message", () => {
+  assert.throws(() => solve([], event, -1), InvalidInput);
+  assert.throws(() => solve([...spans, span(8, 9, -1)], event, 0), {
+    tag: "negative_cost",
+    value: 3,
+    message: "span 3 has a negative cost",
+  });
+});
