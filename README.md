@@ -95,5 +95,5 @@ The claims are on `solve` and in proved.stet, and rules.stet defines their terms
 ## What's only tested
 - The default goal and the messages have example tests.
 - The proofs stop at the code that copies values to and from another language. The scripts in test/
-  call `solve` from Python and JavaScript, both as `js` and as `wasm`.
+  call `solve` from Python, JavaScript (both as `js` and as `wasm`) and C.
 - The running time is only measured, by test/large.stet.

@@ -1,0 +1,77 @@
+// Calls solve from C.
+#undef NDEBUG
+#include <assert.h>
+
+#include "spancover.h"
+
+typedef spancover_OutcomeOrInvalidInput Answer;
+
+// Solves for the target 0..100, with an overlap of 5.
+static Answer solve(const spancover_Span spans[3], spancover_Goal goal) {
+  return spancover_solve((spancover_SpanSlice){spans, 3}, &(spancover_Range){0, 100}, 5, goal);
+}
+
+static spancover_Cover cover_of(Answer answer) {
+  assert(answer.kind == spancover_OutcomeOrInvalidInput_ok);
+  assert(answer.ok.kind == spancover_Outcome_covered);
+  return answer.ok.covered;
+}
+
+static bool is_range(spancover_Range range, int64_t start, int64_t end) {
+  return range.start == start && range.end == end;
+}
+
+static void each_goal_gets_its_own_cover(void) {
+  spancover_Span spans[] = {{50, 100, 4}, {0, 60, 5}, {-10, 120, 20}};
+  spancover_Cover cheapest = cover_of(solve(spans, spancover_Goal_cheapest));
+  assert(cheapest.picks.size == 2 && cheapest.handovers.size == 1);
+  assert(cheapest.picks.data[0].span == 1 && is_range(cheapest.picks.data[0].portion, 0, 55));
+  assert(cheapest.picks.data[1].span == 0 && is_range(cheapest.picks.data[1].portion, 55, 100));
+  assert(cheapest.cost.high == 0 && cheapest.cost.low == 9 && cheapest.irreplaceable.size == 0);
+
+  spancover_Handover handover = cheapest.handovers.data[0];
+  assert(handover.from == 1 && handover.to == 0 && handover.at == 55);
+  assert(is_range(handover.shared, 50, 60));
+  spancover_drop_Cover(&cheapest);
+
+  spancover_Cover fewest = cover_of(solve(spans, spancover_Goal_fewest));
+  assert(fewest.picks.size == 1 && fewest.picks.data[0].span == 2);
+  spancover_drop_Cover(&fewest);
+}
+
+static void a_cost_past_64_bits_is_exact(void) {
+  spancover_Span spans[] = {{0, 40, INT64_MAX}, {30, 70, INT64_MAX}, {60, 100, 9}};
+  spancover_Cover cover = cover_of(solve(spans, spancover_Goal_cheapest));
+  assert(cover.cost.high == 1 && cover.cost.low == 7);
+  assert(cover.irreplaceable.size == 3 && cover.irreplaceable.data[2] == 2);
+  spancover_drop_Cover(&cover);
+}
+
+static void both_kinds_of_obstacle_arrive(void) {
+  spancover_Span spans[] = {{80, 100, 1}, {28, 60, 1}, {0, 30, 1}};
+  Answer answer = solve(spans, spancover_Goal_cheapest);
+  assert(answer.kind == spancover_OutcomeOrInvalidInput_ok);
+  assert(answer.ok.kind == spancover_Outcome_blocked && answer.ok.blocked.size == 2);
+
+  spancover_Obstacle first = answer.ok.blocked.data[0], second = answer.ok.blocked.data[1];
+  assert(first.kind == spancover_Obstacle_short_handover);
+  assert(first.short_handover.from == 2 && first.short_handover.to == 1);
+  assert(is_range(first.short_handover.shared, 28, 30));
+  assert(second.kind == spancover_Obstacle_gap && is_range(second.gap, 60, 80));
+  spancover_drop_Outcome(&answer.ok);
+}
+
+static void a_refusal_names_its_span(void) {
+  spancover_Span spans[] = {{0, 100, 1}, {0, 50, 1}, {8, 9, -1}};
+  Answer answer = solve(spans, spancover_Goal_cheapest);
+  assert(answer.kind == spancover_OutcomeOrInvalidInput_failed);
+  assert(answer.failed.kind == spancover_InvalidInput_negative_cost);
+  assert(answer.failed.negative_cost == 2);
+}
+
+int main(void) {
+  each_goal_gets_its_own_cover();
+  a_cost_past_64_bits_is_exact();
+  both_kinds_of_obstacle_arrive();
+  a_refusal_names_its_span();
+}
