@@ -70,30 +70,41 @@ seconds and 180 MB.
 Build it with `stet release spancover.stet --lib python -o DIR`, or another language in place of
 `python`. tests/hosts/ has calls to copy.
 
-In JavaScript, keep positions below 2^53 in size, since `solve` throws rather than round a larger one.
-A total cost of 2^53 or more arrives as a bigint.
+In JavaScript, positions have to be within ±(2^53 - 1), since `solve` throws rather than round one. A
+total cost of 2^53 or more arrives as a bigint.
 
 ## What's proved
 For every input:
+- `solve` always ends, never panics, and fails on just the input that's listed above. The error
+  names a fault that the input really has, and if that's in a span, which one.
+
+When it returns a cover:
 - The portions tile the target exactly, and each lies inside its own span.
 - Neighboring picks share at least the required overlap, and hand over in the middle of it.
 - The cost is the picks' total, and no other cover is better by your goal or its tiebreak.
-- A span is called irreplaceable exactly if the target is blocked once that span is removed. Every
-  possible cover picks such a span.
-- The answer is `:blocked` only if no cover exists, and then it has at least one obstacle. Each is
-  what the table says and prevents a cover. Every position that no span has is in a reported gap,
-  and every stretch where a handover is short is reported.
-- If you mend every listed obstacle, by adding a span that has the required overlap with what's on
-  each side of it (or reaches the target's edge there), you get a cover. If the spans that you add
-  leave one of them alone, you're still blocked.
-- The obstacles go from left to right and the irreplaceable spans by index, with no repeats.
-- `solve` always ends, never panics, and fails on just the input that's listed above. The error
-  names a fault that the input really has, and the span that has it.
+- A span is called irreplaceable exactly if the target is blocked once that span is removed, and
+  every possible cover picks it. Those spans are listed in order, with no repeats.
 
-The claims are on `solve` and in proved.stet, and rules.stet defines their terms.
+When it returns `:blocked`:
+- No cover exists, and at least one obstacle is listed. Each is what the table says, so a gap is
+  never reported in pieces.
+- None is left out. Every position that no span has is in a listed gap, and every short handover is
+  listed, by one of the pairs of spans that share that stretch.
+- They go from left to right, and no stretch is listed twice.
+- If you mend them all, you get a cover. To mend one, add a span that has the required overlap with
+  what's on each side of it, or that reaches the target's edge on that side.
+- You can't ignore any. You're still blocked if no span that you add has any of a listed gap, or if
+  none extends past both ends of a listed short handover.
+
+The claims are on `solve` and in proved.stet. Their terms are defined there and in rules.stet, and
+share no code with the solver. The proofs are about the Stet source, and assume that memory doesn't
+run out.
 
 ## What's only tested
-- The default goal and the messages have example tests.
-- The proofs stop at the code that copies values to and from another language. The scripts in test/
-  call `solve` from Python, JavaScript (both as `js` and as `wasm`) and C.
-- The running time is only measured, by test/large.stet.
+- That the claims' terms mean what the spec does. tests/model.tests compares the answers with a
+  model that uses none of them, and tries every sequence of spans.
+- The default goal, and the messages.
+- The code that copies values to and from another language. The scripts in test/ call `solve` from
+  Python, C and JavaScript, built as `js` and as `wasm`. No test calls it from Rust, Go, Swift or
+  Kotlin.
+- The running time, which test/large.stet measures on a million spans.

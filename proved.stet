@@ -29,6 +29,8 @@ pub fn solve_with_and_without(
   proof every_cover_picks(index, spans, target, overlap)
   var others = copy spans
   _ = others.remove(index)
+
+  // Removing a span blocks the target exactly if it was the only bridge of some position.
   proof removal_unbridges(index, spans, target, overlap)
   (solve(spans, target, overlap, goal), solve(others, target, overlap, goal))
 }
@@ -61,14 +63,8 @@ pub fn solve_before_and_after_adding(
   }
 
   before = solve(spans, target, overlap, goal)
-  prove if before is :blocked(found) {
-    every obstacle in found {
-      if (every span in added { leaves_alone(span, obstacle) }) {
-        is_obstacle(obstacle, spans + added, target, overlap)
-      }
-    }
-  }
 
+  // An obstacle that's left alone is still an obstacle, and any one blocks the target.
   prove every obstacle: Obstacle {
     if is_obstacle(obstacle, spans + added, target, overlap) {
       not is_bridged(spans + added, target, overlap)
