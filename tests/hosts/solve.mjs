@@ -1,7 +1,7 @@
 // Calls solve from JavaScript. test/javascript.sh puts this file beside each build's index.js.
 import assert from "node:assert/strict";
 import test from "node:test";
-import { AnswerLost, InvalidArgument, InvalidInput, solve } from "./index.js";
+import { InvalidArgument, InvalidInput, solve } from "./index.js";
 
 const span = (start, end, cost = 1) => ({ start, end, cost });
 const range = (start, end) => ({ start, end });
@@ -44,10 +44,21 @@ test("sums that a number can't hold are exact", () => {
   assert.deepEqual(cover.irreplaceable, [0, 1, 2]);
 });
 
-test("a position is never rounded, on its way in or out", () => {
+test("a position is never rounded or wrapped to fit", () => {
   assert.throws(() => solve([span(0, 99.5)], event, 0), InvalidArgument);
   assert.throws(() => solve([span(0, 2 ** 53)], event, 0), InvalidArgument);
-  assert.throws(() => solve([], range(0, 2n ** 53n + 1n), 0), AnswerLost);
+  assert.throws(() => solve([span(0, 2n ** 63n)], event, 0), InvalidArgument);
+});
+
+test("positions can be nanoseconds since 1970", () => {
+  const at = (seconds) => 1_800_000_000_000_000_001n + BigInt(seconds) * 1_000_000_000n;
+  const recordings = [span(at(0), at(60)), span(at(50), at(100))];
+  assert.deepEqual(solve(recordings, range(at(0), at(100)), 5e9).value.handovers, [
+    { from: 0, to: 1, at: at(55), shared: range(at(50), at(60)) },
+  ]);
+  assert.deepEqual(solve(recordings, range(at(0), at(120)), 5e9).value, [
+    { tag: "gap", value: range(at(100), at(120)) },
+  ]);
 });
 
 test("a refusal is thrown with its case, its span and its message", () => {
