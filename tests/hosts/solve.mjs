@@ -61,6 +61,44 @@ test("positions can be nanoseconds since 1970", () => {
   ]);
 });
 
+// Moves each position in a puzzle or an answer, and gives it as a number if that can hold it.
+function moved(value, distance) {
+  if (typeof value !== "object") return value;
+  if (Array.isArray(value)) return value.map((item) => moved(item, distance));
+  return Object.fromEntries(Object.entries(value).map(([name, field]) => {
+    if (!["start", "end", "at"].includes(name)) return [name, moved(field, distance)];
+    const position = BigInt(field) + distance;
+    return [name, Number.isSafeInteger(Number(position)) ? Number(position) : position];
+  }));
+}
+
+test("moving a puzzle anywhere in 64 bits moves its answer with it", () => {
+  let seed = 1;
+  const below = (limit) => (seed = seed * 48271 % 2147483647) % limit;
+
+  // A puzzle lies within -20..20, so it's tried at both limits, and across each power of two.
+  const distances = [-(2n ** 63n) + 20n, 2n ** 63n - 21n];
+  for (let bits = 0n; bits < 63n; bits++) distances.push(-(2n ** bits), 2n ** bits);
+
+  const target = range(-12, 12);
+  const seen = new Set();
+  for (let round = 0; round < 50; round++) {
+    const drawn = [-16, -10, -4, 2, 8]
+      .map((near) => span(near - below(5), near + 4 + below(9), below(5)));
+    const overlap = below(5);
+    const answer = solve(drawn, target, overlap);
+    for (const { tag } of answer.tag === "blocked" ? answer.value : [answer]) seen.add(tag);
+    for (const distance of distances) {
+      assert.deepEqual(
+        solve(moved(drawn, distance), moved(target, distance), overlap),
+        moved(answer, distance),
+      );
+    }
+  }
+
+  assert.deepEqual(seen, new Set(["covered", "gap", "short_handover"]));
+});
+
 test("a refusal is thrown with its case, its span and its message", () => {
   assert.throws(() => solve([], event, -1), InvalidInput);
   assert.throws(() => solve([...spans, span(8, 9, -1)], event, 0), {
