@@ -70,8 +70,9 @@ seconds and 180 MB.
 Build it with `stet release spancover.stet --lib python -o DIR`, or another language in place of
 `python`. tests/hosts/ has calls to copy.
 
-In JavaScript, positions have to be within ±(2^53 - 1), since `solve` throws rather than round one. A
-total cost of 2^53 or more arrives as a bigint.
+In JavaScript, a position or a cost arrives as a number if it's within ±(2^53 - 1), and as a bigint
+if it isn't, so nothing is ever rounded. You can pass a bigint for any position, cost or overlap,
+and have to beyond that range.
 
 ## What's proved
 For every input:

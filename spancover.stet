@@ -14,15 +14,22 @@ import ./solver/obstacles { find_obstacles }
 import ./solver/problem { Problem }
 import ./solver/search { best_chain }
 
+// A position, a cost or an overlap. It can be any Int, and JavaScript gets it as a bigint if it's
+// too large for a number.
+//
+// The `where` is always true, but Stet crashes on a bare WideInt argument when it builds for
+// Python, Rust, Swift or Kotlin.
+pub type Whole = WideInt where it >= Int.min_value()
+
 // The positions from `start` up to `end`, and not `end` itself.
-pub data Range { start: Int, end: Int }
+pub data Range { start: Whole, end: Whole }
 
 Range is Shown {
   fn text(self) -> Text { "{@start}..{@end}" }
 }
 
 // A range that's on offer. Its whole cost is paid however little of it is used.
-pub data Span { start: Int, end: Int, cost: Int }
+pub data Span { start: Whole, end: Whole, cost: Whole }
 
 // What to keep as low as possible: the total cost, or the number of spans. The other breaks ties.
 pub type Goal = cheapest | fewest
@@ -46,7 +53,7 @@ pub data Pick { span: Size, portion: Range }
 
 // The span `to` takes over from the span `from` at `at`. That's the middle, rounded down, of
 // `shared`, which is all that the two have in common.
-pub data Handover { from: Size, to: Size, at: Int, shared: Range }
+pub data Handover { from: Size, to: Size, at: Whole, shared: Range }
 
 // Something that's enough by itself to prevent a cover.
 pub type Obstacle =
@@ -90,7 +97,7 @@ InvalidInput is Shown {
 // Covers `target` with the best choice of `spans` in which each overlaps the next by at least
 // `overlap`. The spans may come in any order, and may extend past the target. An empty target is
 // covered by no spans. It takes O(n log n) time for n spans, however long the target is.
-export fn solve(spans: [Span], target: Range, overlap: Int, goal: Goal = :cheapest) -> Outcome
+export fn solve(spans: [Span], target: Range, overlap: Whole, goal: Goal = :cheapest) -> Outcome
     fails InvalidInput {
   claim never panics
   claim terminates
