@@ -106,6 +106,6 @@ run out.
   model that uses none of them, and tries every sequence of spans.
 - The default goal, and the messages.
 - The code that copies values to and from another language. The scripts in test/ call `solve` from
-  Python, C, Rust and JavaScript, built as `js` and as `wasm`. No test calls it from Go, Swift or
+  Python, C, Rust, Go and JavaScript, built as `js` and as `wasm`. No test calls it from Swift or
   Kotlin.
 - The running time, which test/large.stet measures on a million spans.
