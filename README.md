@@ -63,8 +63,8 @@ Or it returns `:blocked(obstacles)`, from left to right. Any one of them prevent
 | `:gap(range)` | No span has any of this part of the target, which runs to a span or the target's edge on both sides. |
 | `:short_handover(short)` | The span `to` meets `from` and goes on past its end, but what they have `shared` is too short, and no span extends past both ends of it. |
 
-It takes O(n log n) time for n spans, however long the target is. A million spans took about 0.3
-seconds and 180 MB.
+It takes O(n log n) time for n spans, however long the target is. A million spans took up to 0.7
+seconds and 200 MB.
 
 ## From other languages
 Build it with `stet release spancover.stet --lib python -o DIR`, or another language in place of

@@ -24,6 +24,12 @@ fn half(i: Int) -> Span {
   Span { start: 5 * i, end: 5 * (i + count + 1), cost: count - i }
 }
 
+// These start together, and only the dearest reaches the end, so every other route is dropped while
+// many are open. The costs are scattered, to keep the heap's order apart from the pieces'.
+fn dead_end(i: Int) -> Span {
+  Span { start: 0, end: 10 * (i + 1), cost: if i == count - 1 { count } else { i * 7919 % count } }
+}
+
 fn main() {
   check("every span is needed", 2, link, outcome => {
     :covered(cover) = outcome else return false
@@ -37,5 +43,10 @@ fn main() {
   check("all the spans overlap", 20, half, outcome => {
     :covered(cover) = outcome else return false
     cover.cost == count + 3 + 1 and cover.picks.size == 3 and cover.irreplaceable.size == 2
+  })
+
+  check("all but one span falls short", 2, dead_end, outcome => {
+    :covered(cover) = outcome else return false
+    cover.cost == count and cover.picks.size == 1 and cover.irreplaceable.size == 1
   })
 }
