@@ -61,7 +61,7 @@ Or it returns `:blocked(obstacles)`, from left to right. Any one of them prevent
 | Obstacle | What it means |
 |-|-|
 | `:gap(range)` | No span has any of this part of the target, which runs to a span or the target's edge on both sides. |
-| `:short_handover(short)` | The span `to` meets `from` and goes on past its end, but what they have `shared` is too short, and no span extends past both ends of it. |
+| `:short_handover(short)` | The span `to` starts after `from`, meets it and goes on past its end, but what they have `shared` is too short, and no span extends past both ends of it. It lies inside the target, and touches neither edge. |
 
 It takes O(n log n) time for n spans, however long the target is. A million spans took up to 0.7
 seconds and 200 MB.
@@ -92,8 +92,9 @@ When it returns `:blocked`:
 - None is left out. Every position that no span has is in a listed gap, and every short handover is
   listed, by one of the pairs of spans that share that stretch.
 - They go from left to right, and no stretch is listed twice.
-- If you mend them all, you get a cover. To mend one, add a span that has the required overlap with
-  what's on each side of it, or that reaches the target's edge on that side.
+- If you mend them all, you get a cover. To mend one, add a span that runs from `overlap` before
+  the end of what's on its left to `overlap` after the start of what's on its right. It needn't go
+  past the target's edges.
 - You can't ignore any. You're still blocked if no span that you add has any of a listed gap, or if
   none extends past both ends of a listed short handover.
 

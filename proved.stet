@@ -76,8 +76,8 @@ pub fn solve_before_and_after_adding(
   (before, solve(spans + added, target, overlap, goal))
 }
 
-// The span has the required overlap with what's on each side of the obstacle, or else it reaches
-// the target's edge on that side.
+// The span runs from `overlap` before the end of what's on the obstacle's left to `overlap` after
+// the start of what's on its right, or to the target's edge where that's nearer.
 spec fn mends(span: Span, obstacle: Obstacle, target: Range, overlap: Int) -> Bool {
   (left_end, right_start) = match obstacle {
     :gap(gap) => (gap.start, gap.end)

@@ -62,9 +62,9 @@ pub type Obstacle =
   | gap(Range)
   | short_handover(ShortHandover)
 
-// The span `to` meets `from` and goes on past its end, but they share less than the required
-// overlap, and no span extends past both ends of what they share. `shared` is empty if they only
-// touch.
+// The span `to` starts after `from`, meets it and goes on past its end, but they share less than
+// the required overlap, and no span extends past both ends of what they share. `shared` lies inside
+// the target and touches neither edge. It's empty if the two spans only touch.
 pub data ShortHandover { from: Size, to: Size, shared: Range }
 
 Obstacle is Shown {

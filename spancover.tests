@@ -76,6 +76,14 @@ test "every obstacle is reported, from left to right" {
   ])
 }
 
+test "gaps can be mended beside a span that's shorter than the overlap" {
+  spans = [span(0, 40), span(50, 52), span(60, 100)]
+  expect solve(spans, event, 5) == :blocked([:gap(range(40, 50)), :gap(range(52, 60))])
+
+  mended = cover_of(spans + [span(35, 55), span(47, 65)], event, 5)
+  expect mended.picks.map(pick => pick.span) == [0, 3, 4, 2]
+}
+
 test "the largest positions, costs and overlaps don't overflow" {
   low = Int.min_value()
   high = Int.max_value()

@@ -45,6 +45,10 @@ test "a span that ends with the one before it isn't blamed for the gap after the
   expect report([(0, 50), (48, 50), (60, 100)], 5) == ["no span covers 50..60"]
 }
 
+test "a span that starts with the one after it isn't blamed for the gap before them" {
+  expect report([(0, 40), (50, 52), (50, 100)], 5) == ["no span covers 40..50"]
+}
+
 test "short spans at the target's edges aren't blamed" {
   expect report([(-20, 2), (0, 100), (98, 120)], 10).is_empty()
 }
