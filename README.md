@@ -102,6 +102,10 @@ The claims are on `solve` and in proved.stet. Their terms are defined there and 
 share no code with the solver. The proofs are about the Stet source, and assume that memory doesn't
 run out.
 
+To rely on them, put a claim such as `claim never panics` or `claim terminates` on your own function
+that calls `solve`. Stet refuses that call under a `must not panic` or `must terminate` line of
+yours, since it doesn't use a package's claims for those.
+
 ## What's only tested
 - That the claims' terms mean what the spec does. tests/model.tests compares the answers with a
   model that uses none of them, and tries every sequence of spans.

@@ -6,6 +6,8 @@
 
 pub module
 
+must not panic
+
 import ./proofs/bridging { cover_is_bridged, obstacle_is_unbridged }
 import ./rules
 import ./solver/irreplaceable { find_irreplaceable }
