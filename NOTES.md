@@ -4,6 +4,10 @@
 - **Where does a handover go?** The spec asks only for a point. It's the middle of the stretch that
   the two spans share, rounded down, which leaves the most room on both sides for a crossfade. The
   required overlap is the length of that whole stretch, and not a margin on each side of the point.
+- **May two handovers use the same stretch?** They may, since the spec only asks that each has the
+  overlap. With an overlap of 10, the spans 0..54, 44..55 and 45..100 are a cover, in which the
+  middle one gets just 49..50, so two crossfades would run at once. A portion is never empty. The
+  alternative is to keep the shared stretches apart, and then those spans would be blocked.
 - **Which spans are irreplaceable when there's no cover?** Read literally, all of them are, which
   tells the caller nothing. So that answer has only the gaps and the short handovers.
 - **Can a cost be negative?** It's refused, since the cheapest set would then take in spans that it
@@ -22,8 +26,6 @@
 - An empty target is covered by no spans, at no cost. An empty span is allowed, and never picked.
 - Overlap is required only between picks, and not at the target's two ends. So one span can cover a
   target that's shorter than the overlap.
-- The stretches that two handovers share may overlap each other, so a span that only bridges a
-  handover can get a portion that's shorter than the overlap. It's never empty.
 - If several pairs of spans share the same short stretch, it's reported once, with one such pair.
 - If covers tie on both cost and count, any of them may be returned, but the same input always gives
   the same one.
