@@ -1,101 +1,114 @@
-// Finds the best chain of pieces from the target's start to its end.
+// Finds the best chain of pieces that has all that was recorded of the target.
 //
-// It visits the pieces in order of their starts, and adds each to the best earlier route that
-// reaches far enough to hand over to it. A route that falls short of one piece falls short of all
-// the later ones, so it can be dropped for good, and a heap keeps the best of the rest on top.
+// It visits the pieces in order of their starts, and adds each to the best earlier route that can
+// lead to it, by a handover, by a cut or across a gap. A route that falls short of one piece falls
+// short of all the later ones, so it can be dropped for good, and a heap keeps the best of the rest
+// on top. A cut needs less reach than a handover, so it has a heap of its own.
 part proofs/routes
 
 import ../rules { cost_of, is_bridged, is_cover, is_no_worse }
 import ../spancover { Goal, Pick }
-import ./pieces { Piece, is_piece_of, piece_of }
+import ./pieces { Piece, is_piece_of }
 import ./problem { Problem }
 
 // The best chain that ends with the piece at position `last`, and so reaches `end`. `previous` is
 // the position of the piece before that one.
-type Route { last: Size, previous: Size?, end: Int, cost: i128, count: Int }
+type Route { last: Size, previous: Size?, end: Int, cuts: Int, cost: i128, count: Int }
 
-// Returns the chosen pieces from left to right. The target must have no obstacles.
+// Those of the first `seen` routes that haven't been dropped. It takes in the newer ones only when
+// it's asked, so a search that needs no cut spends nothing on the heap for cuts.
+type Shortlist { heap: Heap<Route> = Heap(), seen: Size = 0 }
+
+// A route for each piece so far, and the furthest that any of them reaches.
+type Search {
+  routes: List<Route> = [],
+  reached: Int,
+  for_handovers: Shortlist = Shortlist {},
+  for_cuts: Shortlist = Shortlist {},
+}
+
+// Returns the chosen pieces from left to right. The fewest cuts come first, and then the goal.
 pub fn best_chain(problem: Problem, goal: Goal) -> List<Piece> {
-  proved require is_bridged(problem.spans, problem.target, problem.overlap)
-  claim is_chain(result, problem)
+  claim if is_bridged(problem.spans, problem.target, problem.overlap) { is_chain(result, problem) }
   claim every other: List<Pick> {
     if is_cover(other, problem.spans, problem.target, problem.overlap) {
       is_no_worse(result.sum(piece => piece.cost), result.size, other, problem.spans, goal)
     }
   }
 
-  target = problem.target
-  if target.start == target.end { return [] }
+  pieces = problem.pieces
+  if pieces.is_empty() { return [] }
 
-  var routes = List<Route>(), open = Heap<Route>()
-
-  // Only routes that fall short of this have been dropped.
-  spec var passed = target.start
-  for last, piece in problem.pieces {
-    invariant routes.size == last and are_best_routes(routes, problem, goal)
-    invariant is_open_from(open, routes, passed, goal)
-    invariant every i in last..problem.pieces.size {
-      passed <= problem.reach_needed(problem.pieces[i].start)
+  var search = Search { reached: problem.target.start }, lead: Route? = none
+  for last, piece in pieces {
+    // Pieces that start together have the same lead, and the first of all have none.
+    if last > 0 and piece.start > pieces[last - 1].start {
+      lead = search.best_lead(piece.start, problem, goal)
     }
 
-    invariant passed <= target.end
-
-    var route = Route { last, previous: none, end: piece.end, cost: piece.cost, count: 1 }
-    if piece.start > target.start {
-      needed = problem.reach_needed(piece.start)
-      proof some_route_reaches(piece.start, routes, problem, goal)
-      lead = best_reaching(edit open, needed, goal, proof_only(routes))
-      spec passed = needed
-      route.previous = lead.last
-      route.cost += lead.cost
-      route.count += lead.count
-    }
-
-    proof add_route(routes, route, problem, goal)
-    routes.push(route)
-    open.push(route, (a, b) => is_better(a, b, goal))
+    search.routes.push(extended(lead, last, piece))
+    search.reached = max(search.reached, piece.end)
   }
 
-  proof some_route_reaches(target.end, routes, problem, goal)
-  best = best_reaching(edit open, target.end, goal, proof_only(routes))
-  prove every other: List<Pick> {
-    if is_cover(other, problem.spans, target, problem.overlap) {
-      is_no_worse(best.cost, best.count, other, problem.spans, goal)
-    }
-  } by {
-    some_route_keeps_up(other, other.size - 1, routes, problem, goal)
+  best = search.for_handovers.best_reaching(search.reached, search.routes, goal)
+  trace_back(problem, search.routes, best.last, proof_only(goal))
+}
+
+// Returns the best route to put before a piece that starts at `start`. If that takes a cut, it's
+// counted in the route's `cuts`.
+fn Search.best_lead(edit self, start: Int, problem: Problem, goal: Goal) -> Route {
+  // Before a gap, a route only has to get to its edge.
+  if @reached < start { return @for_handovers.best_reaching(@reached, @routes, goal) }
+
+  needed = problem.reach_needed(start)
+  if @reached < needed {
+    return with_cut(@for_cuts.best_reaching(start, @routes, goal))
   }
 
-  trace_back(problem, routes, best.last, proof_only(goal))
+  by_handover = @for_handovers.best_reaching(needed, @routes, goal)
+  if by_handover.cuts == 0 { return by_handover }
+
+  by_cut = with_cut(@for_cuts.best_reaching(start, @routes, goal))
+  if is_better(by_cut, by_handover, goal) { by_cut } else { by_handover }
+}
+
+fn with_cut(route: Route) -> Route { Route { ..route, cuts: route.cuts + 1 } }
+
+fn extended(lead: Route?, last: Size, piece: Piece) -> Route {
+  var route = Route { last, previous: none, end: piece.end, cuts: 0, cost: piece.cost, count: 1 }
+  if lead is some(before) {
+    route.previous = before.last
+    route.cuts = before.cuts
+    route.cost += before.cost
+    route.count += before.count
+  }
+
+  route
 }
 
 fn is_better(a: Route, b: Route, goal: Goal) -> Bool {
   match goal {
-    :cheapest => (a.cost, a.count) < (b.cost, b.count)
-    :fewest => (a.count, a.cost) < (b.count, b.cost)
+    :cheapest => (a.cuts, a.cost, a.count) < (b.cuts, b.cost, b.count)
+    :fewest => (a.cuts, a.count, a.cost) < (b.cuts, b.count, b.cost)
   }
 }
 
-// Returns the best open route that reaches `position`, and drops the better ones that fall short.
-fn best_reaching(
-  edit open: Heap<Route>,
-  position: Int,
-  goal: Goal,
-  routes: ProofOnly<List<Route>>,
-) -> Route {
-  proved require is_open_from(open, routes, position, goal)
+// Returns the best route that reaches `position`, and drops the better ones that fall short.
+fn Shortlist.best_reaching(edit self, position: Int, routes: [Route], goal: Goal) -> Route {
   proved require any route in routes { route.end >= position }
-  claim is_open_from(open, routes, position, goal)
   claim routes.has(result) and is_best_reaching(result, position, routes, goal)
 
-  loop {
-    invariant is_open_from(open, routes, position, goal)
-    decreases open.size
+  for route in routes[@seen..] { @heap.push(route, (a, b) => is_better(a, b, goal)) }
+  @seen = routes.size
 
-    proof heap_root_is_minimum(open.items(), (a, b) => is_better(a, b, goal))
-    best = open.peek() else panic("with no obstacles, some route reaches far enough")
+  loop {
+    invariant is_open_from(@heap, routes, position, goal)
+    decreases @heap.size
+
+    proof heap_root_is_minimum(@heap.items(), (a, b) => is_better(a, b, goal))
+    best = @heap.peek() else panic("some route reaches far enough")
     if best.end >= position { return best }
-    open.pop((a, b) => is_better(a, b, goal))
+    @heap.pop((a, b) => is_better(a, b, goal))
   }
 }
 
