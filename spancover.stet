@@ -11,7 +11,7 @@ must not panic
 import ./proofs/bridging { cover_is_bridged, obstacle_is_unbridged }
 import ./rules
 import ./solver/irreplaceable { find_irreplaceable }
-import ./solver/layout { lay_out, total_cost }
+import ./solver/layout { Layout, lay_out, total_cost }
 import ./solver/obstacles { find_obstacles }
 import ./solver/problem { Problem }
 import ./solver/search { best_chain }
@@ -165,7 +165,7 @@ export fn solve(spans: [Span], target: Range, overlap: Whole, goal: Goal = :chea
   }
 
   chain = best_chain(problem, goal)
-  (picks, handovers) = lay_out(chain, problem)
+  Layout { picks, handovers, .. } = lay_out(chain, problem)
   irreplaceable = find_irreplaceable(problem)
   :covered(Cover { picks, handovers, cost: total_cost(chain), irreplaceable })
 }

@@ -1,54 +1,51 @@
-// Divides the target among the pieces of a chain.
+// Divides what was recorded among the pieces of a chain.
 import ../rules { are_handovers_of, cost_of, is_cover }
 import ../spancover { Handover, Pick, Range }
 import ./pieces { Piece }
 import ./problem { Problem }
 import ./search { is_chain }
 
-pub fn lay_out(chain: [Piece], problem: Problem) -> (List<Pick>, List<Handover>) {
-  proved require is_chain(chain, problem)
-  claim is_cover(result.0, problem.spans, problem.target, problem.overlap)
-  claim are_handovers_of(result.1, result.0, problem.spans)
-  claim result.0.size == chain.size
-  claim cost_of(result.0, problem.spans) == chain.sum(piece => piece.cost)
+pub data Layout { picks: List<Pick>, handovers: List<Handover>, cuts: List<Handover> }
 
-  handovers = handovers_along(chain)
-  (picks_between(chain, handovers, problem.target), handovers)
-}
-
-fn handovers_along(chain: [Piece]) -> List<Handover> {
-  claim result.size == max(chain.size - 1, 0)
-  claim every i, handover in result { handover == handover_between(chain[i], chain[i + 1]) }
-
-  var handovers = List<Handover>()
-  for next in 1..chain.size {
-    handovers.push(handover_between(chain[next - 1], chain[next]))
+pub fn lay_out(chain: [Piece], problem: Problem) -> Layout {
+  claim if is_chain(chain, problem) {
+    is_cover(result.picks, problem.spans, problem.target, problem.overlap)
+      and are_handovers_of(result.handovers, result.picks, problem.spans)
+      and cost_of(result.picks, problem.spans) == chain.sum(piece => piece.cost)
   }
 
-  handovers
+  claim result.picks.size == chain.size
+
+  var handovers = List<Handover>(), cuts = List<Handover>()
+  for next in 1..chain.size {
+    join = join_between(chain[next - 1], chain[next]) else continue
+    is_short = i128(join.shared.end) - join.shared.start < problem.overlap
+    if is_short { cuts.push(join) } else { handovers.push(join) }
+  }
+
+  Layout { picks: picks_along(chain), handovers, cuts }
 }
 
-fn handover_between(from: Piece, to: Piece) -> Handover {
+// Returns none if there's a gap between the two.
+fn join_between(from: Piece, to: Piece) -> Handover? {
+  if from.end < to.start { return none }
+
   shared = Range { start: to.start, end: from.end }
   middle = Int((i128(shared.start) + shared.end) >> 1)
   Handover { from: from.span, to: to.span, at: middle, shared }
 }
 
-// Gives each piece the stretch between the handovers on its two sides.
-fn picks_between(chain: [Piece], handovers: [Handover], target: Range) -> List<Pick> {
-  require handovers.size == max(chain.size - 1, 0)
-  claim result.size == chain.size
-  claim every i, pick in result {
-    pick.span == chain[i].span
-      and pick.portion.start == (if i == 0 { target.start } else { handovers[i - 1].at })
-      and pick.portion.end == (if i == chain.size - 1 { target.end } else { handovers[i].at })
-  }
-
+// Gives each piece the stretch between its joins. On a side with no join, it keeps all that it has.
+fn picks_along(chain: [Piece]) -> List<Pick> {
   var picks = List<Pick>()
   for at, piece in chain {
-    start = if at == 0 { target.start } else { handovers[at - 1].at }
-    end = if at == chain.size - 1 { target.end } else { handovers[at].at }
-    picks.push(Pick { span: piece.span, portion: Range { start, end } })
+    var portion = Range { start: piece.start, end: piece.end }
+    if at > 0 and join_between(chain[at - 1], piece) is some(join) { portion.start = join.at }
+    if at + 1 < chain.size and join_between(piece, chain[at + 1]) is some(join) {
+      portion.end = join.at
+    }
+
+    picks.push(Pick { span: piece.span, portion })
   }
 
   picks
