@@ -166,6 +166,6 @@ export fn solve(spans: [Span], target: Range, overlap: Whole, goal: Goal = :chea
 
   chain = best_chain(problem, goal)
   Layout { picks, handovers, .. } = lay_out(chain, problem)
-  irreplaceable = find_irreplaceable(problem)
+  irreplaceable = find_irreplaceable(problem, [target])
   :covered(Cover { picks, handovers, cost: total_cost(chain), irreplaceable })
 }
