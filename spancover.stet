@@ -1,5 +1,5 @@
 // Picks the cheapest or the fewest spans that cover a target, with a required overlap wherever one
-// hands over to the next.
+// hands over to the next. If there's no cover, it can salvage what was recorded.
 //
 // Positions and costs are whole numbers in the caller's own units. An answer names a span by its
 // index in the list that the caller passed.
@@ -10,6 +10,7 @@ must not panic
 
 import ./proofs/bridging { cover_is_bridged, obstacle_is_unbridged }
 import ./rules
+import ./solver/cores { find_cores }
 import ./solver/irreplaceable { find_irreplaceable }
 import ./solver/layout { Layout, lay_out, total_cost }
 import ./solver/obstacles { find_obstacles }
@@ -47,6 +48,24 @@ pub data Cover {
   // The chosen spans' total, in a type wide enough that no costs can overflow it.
   cost: i128,
   // The spans that every cover needs, at any cost, in order of their indexes.
+  irreplaceable: List<Size>,
+}
+
+// The best way to keep all that was recorded of a target. Each list but the last is in order from
+// left to right.
+pub data Salvaged {
+  // The chosen spans. Their portions and the gaps together tile the target.
+  picks: List<Pick>,
+  // Where two portions meet, and their spans share at least the required overlap.
+  handovers: List<Handover>,
+  // Where two portions meet, and their spans share less than that, or only touch.
+  cuts: List<Handover>,
+  // What no span has, each in one piece. The picks on a gap's two sides have no handover or cut.
+  gaps: List<Range>,
+  // The chosen spans' total, in a type wide enough that no costs can overflow it.
+  cost: i128,
+  // The spans without which something would be lost, or more cuts would be needed, in order of
+  // their indexes.
   irreplaceable: List<Size>,
 }
 
@@ -164,8 +183,24 @@ export fn solve(spans: [Span], target: Range, overlap: Whole, goal: Goal = :chea
     return :blocked(obstacles)
   }
 
+  Salvaged { picks, handovers, cost, irreplaceable, .. } = best_salvage(problem, obstacles, goal)
+  :covered(Cover { picks, handovers, cost, irreplaceable })
+}
+
+// Like `solve`, but it's never blocked. It keeps all that `spans` have of `target`, whatever that
+// costs, with as few cuts as possible. `goal` decides among the salvages with that many. If there's
+// a cover, it picks the one that `solve` does. It takes O(n log n) time for n spans.
+export fn salvage(spans: [Span], target: Range, overlap: Whole, goal: Goal = :cheapest) -> Salvaged
+    fails InvalidInput {
+  problem = Problem(spans, target, overlap)
+  best_salvage(problem, find_obstacles(problem), goal)
+}
+
+// A cover is a salvage with no obstacles. Both calls come here, so they break ties the same way.
+fn best_salvage(problem: Problem, obstacles: [Obstacle], goal: Goal) -> Salvaged {
   chain = best_chain(problem, goal)
-  Layout { picks, handovers, .. } = lay_out(chain, problem)
-  irreplaceable = find_irreplaceable(problem, [target])
-  :covered(Cover { picks, handovers, cost: total_cost(chain), irreplaceable })
+  Layout { picks, handovers, cuts } = lay_out(chain, problem)
+  gaps = obstacles.filter_map(obstacle => if obstacle is :gap(gap) { gap } else { none })
+  irreplaceable = find_irreplaceable(problem, find_cores(obstacles, problem.target))
+  Salvaged { picks, handovers, cuts, gaps, cost: total_cost(chain), irreplaceable }
 }
