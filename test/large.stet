@@ -3,17 +3,41 @@ import random
 import spancover { Outcome, Range, Span }
 
 const count = 1_000_000
+const target = Range { start: 0, end: 10 * count }
 
 data WrongAnswer { shape: Text }
 
-fn check(shape: Str, overlap: Int, span_at: fn(Int) -> Span, is_right: fn(Outcome) -> Bool) {
+fn shuffled(span_at: fn(Int) -> Span) -> List<Span> {
   var spans = List.filled_by(count, i => span_at(i)), rng = random.new(1)
   rng.shuffle(edit spans)
+  spans
+}
 
+fn check(shape: Str, overlap: Int, span_at: fn(Int) -> Span, is_right: fn(Outcome) -> Bool) {
+  spans = shuffled(span_at)
   started = Clock.monotonic()
-  outcome = spancover.solve(spans, Range { start: 0, end: 10 * count }, overlap)
+  outcome = spancover.solve(spans, target, overlap)
   Console.print("{shape}: {(Clock.monotonic() - started).ms()} ms")
   if not is_right(outcome) { fail WrongAnswer { shape } }
+}
+
+data Totals { picks: Int, cuts: Int, gaps: Int, cost: i128, irreplaceable: Int }
+
+fn check_salvage(shape: Str, overlap: Int, span_at: fn(Int) -> Span, expected: Totals) {
+  spans = shuffled(span_at)
+  started = Clock.monotonic()
+  answer = spancover.salvage(spans, target, overlap)
+  Console.print("salvage, {shape}: {(Clock.monotonic() - started).ms()} ms")
+
+  totals = Totals {
+    picks: answer.picks.size,
+    cuts: answer.cuts.size,
+    gaps: answer.gaps.size,
+    cost: answer.cost,
+    irreplaceable: answer.irreplaceable.size,
+  }
+
+  if totals != expected { fail WrongAnswer { shape } }
 }
 
 // Each of these shares 2 with the next.
@@ -28,6 +52,21 @@ fn half(i: Int) -> Span {
 // many are open. The costs are scattered, to keep the heap's order apart from the pieces'.
 fn dead_end(i: Int) -> Span {
   Span { start: 0, end: 10 * (i + 1), cost: if i == count - 1 { count } else { i * 7919 % count } }
+}
+
+fn island(i: Int) -> Span { Span { start: 10 * i, end: 10 * i + 9, cost: 3 } }
+
+// Each of these meets the next 1,000, so one cut gets past as many short handovers.
+fn shingle(i: Int) -> Span { Span { start: 10 * i, end: 10 * (i + 1000), cost: 3 } }
+
+// Dead ends that come after a cut and before a short span, so both heaps have to drop them all.
+fn dead_end_after_cut(i: Int) -> Span {
+  if i == 0 { return Span { start: 0, end: 1, cost: 1 } }
+  if i == 1 {
+    return Span { start: target.end - 5, end: target.end, cost: 1 }
+  }
+
+  Span { ..dead_end(i), start: 1, end: dead_end(i).end - 1 }
 }
 
 fn main() {
@@ -49,4 +88,14 @@ fn main() {
     :covered(cover) = outcome else return false
     cover.cost == count and cover.picks.size == 1 and cover.irreplaceable.size == 1
   })
+
+  all_needed = Totals { picks: count, cuts: 0, gaps: 0, cost: 3 * count, irreplaceable: count }
+  check_salvage("every join is a cut", 3, link, Totals { ..all_needed, cuts: count - 1 })
+  check_salvage("a gap follows every span", 3, island, Totals { ..all_needed, gaps: count })
+
+  shingles = Totals { picks: 1000, cuts: 999, gaps: 0, cost: 3000, irreplaceable: 1000 }
+  check_salvage("each cut passes many spans", 20_000, shingle, shingles)
+
+  dead_ends = Totals { picks: 3, cuts: 1, gaps: 0, cost: count + 2, irreplaceable: 3 }
+  check_salvage("all but one span falls short twice", 2, dead_end_after_cut, dead_ends)
 }
