@@ -1,4 +1,4 @@
-// Calls solve from C.
+// Calls solve and salvage from C.
 #undef NDEBUG
 #include <assert.h>
 
@@ -69,9 +69,33 @@ static void a_refusal_names_its_span(void) {
   assert(answer.failed.negative_cost == 2);
 }
 
+static spancover_Salvaged salvage(const spancover_Span spans[4], spancover_Goal goal) {
+  spancover_SalvagedOrInvalidInput answer =
+      spancover_salvage((spancover_SpanSlice){spans, 4}, &(spancover_Range){0, 100}, 10, goal);
+  assert(answer.kind == spancover_SalvagedOrInvalidInput_ok);
+  return answer.ok;
+}
+
+static void each_goal_gets_its_own_salvage(void) {
+  spancover_Span spans[] = {{0, 45, 1}, {40, 90, 9}, {30, 49, 2}, {46, 90, 3}};
+  spancover_Salvaged cheapest = salvage(spans, spancover_Goal_cheapest);
+  assert(cheapest.picks.size == 3 && is_range(cheapest.picks.data[2].portion, 47, 90));
+  assert(cheapest.handovers.size == 1 && is_range(cheapest.handovers.data[0].shared, 30, 45));
+  assert(cheapest.cuts.size == 1 && is_range(cheapest.cuts.data[0].shared, 46, 49));
+  assert(cheapest.gaps.size == 1 && is_range(cheapest.gaps.data[0], 90, 100));
+  assert(cheapest.cost.high == 0 && cheapest.cost.low == 6);
+  assert(cheapest.irreplaceable.size == 1 && cheapest.irreplaceable.data[0] == 0);
+  spancover_drop_Salvaged(&cheapest);
+
+  spancover_Salvaged fewest = salvage(spans, spancover_Goal_fewest);
+  assert(fewest.picks.size == 2 && fewest.cost.low == 10);
+  spancover_drop_Salvaged(&fewest);
+}
+
 int main(void) {
   each_goal_gets_its_own_cover();
   a_cost_past_64_bits_is_exact();
   both_kinds_of_obstacle_arrive();
   a_refusal_names_its_span();
+  each_goal_gets_its_own_salvage();
 }

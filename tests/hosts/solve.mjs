@@ -1,7 +1,8 @@
-// Calls solve from JavaScript. test/javascript.sh puts this file beside each build's index.js.
+// Calls solve and salvage from JavaScript. test/javascript.sh puts this file beside each build's
+// index.js.
 import assert from "node:assert/strict";
 import test from "node:test";
-import { InvalidArgument, InvalidInput, solve } from "./index.js";
+import { InvalidArgument, InvalidInput, salvage, solve } from "./index.js";
 
 const span = (start, end, cost = 1) => ({ start, end, cost });
 const range = (start, end) => ({ start, end });
@@ -106,4 +107,39 @@ test("a refusal is thrown with its case, its span and its message", () => {
     value: 3,
     message: "span 3 has a negative cost",
   });
+});
+
+const scraps = [span(0, 45, 1), span(40, 90, 9), span(30, 49, 2), span(46, 90, 3)];
+
+test("each goal gets its own salvage", () => {
+  assert.deepEqual(salvage(scraps, event, 10), {
+    picks: [
+      { span: 0, portion: range(0, 37) },
+      { span: 2, portion: range(37, 47) },
+      { span: 3, portion: range(47, 90) },
+    ],
+    handovers: [{ from: 0, to: 2, at: 37, shared: range(30, 45) }],
+    cuts: [{ from: 2, to: 3, at: 47, shared: range(46, 49) }],
+    gaps: [range(90, 100)],
+    cost: 6,
+    irreplaceable: [0],
+  });
+  assert.equal(salvage(scraps, event, 10, "fewest").cost, 10);
+});
+
+test("a salvage is exact anywhere in 64 bits", () => {
+  const answer = salvage(scraps, event, 10);
+  for (const distance of [-(2n ** 63n), -(2n ** 53n) - 47n, 2n ** 53n - 47n, 2n ** 63n - 101n]) {
+    assert.deepEqual(
+      salvage(moved(scraps, distance), moved(event, distance), 10),
+      moved(answer, distance),
+    );
+  }
+
+  const dearest = 2n ** 63n - 1n;
+  assert.equal(salvage([span(0, 9, dearest), span(20, 30, dearest)], event, 0).cost, 2n * dearest);
+});
+
+test("a salvage is refused in the same way", () => {
+  assert.throws(() => salvage([span(8, 9, -1)], event, 0), { tag: "negative_cost", value: 0 });
 });

@@ -1,10 +1,10 @@
-"""Calls solve from Python. The proofs stop at the code that copies values in and out."""
+"""Calls solve and salvage from Python. The proofs stop at the code that copies values in and out."""
 import unittest
 from concurrent.futures import ThreadPoolExecutor
 
 from stet_spancover import (
     Cover, Goal, Handover, InvalidArgument, InvalidInput, Obstacle, Outcome, Pick, Range,
-    ShortHandover, Span, solve,
+    Salvaged, ShortHandover, Span, salvage, solve,
 )
 
 EVENT = Range(start=0, end=100)
@@ -72,6 +72,31 @@ class Solve(unittest.TestCase):
         counts = range(5000, 5032)
         with ThreadPoolExecutor(4) as pool:
             self.assertEqual(list(pool.map(cost_of_chain, counts)), [3 * n for n in counts])
+
+
+class Salvage(unittest.TestCase):
+    def test_each_goal_gets_its_own_salvage(self):
+        spans = [Span(0, 45, 1), Span(40, 90, 9), Span(30, 49, 2), Span(46, 90, 3)]
+        self.assertEqual(salvage(spans, EVENT, 10), Salvaged(
+            picks=[Pick(0, Range(0, 37)), Pick(2, Range(37, 47)), Pick(3, Range(47, 90))],
+            handovers=[Handover(0, 2, 37, Range(30, 45))],
+            cuts=[Handover(2, 3, 47, Range(46, 49))],
+            gaps=[Range(90, 100)],
+            cost=6,
+            irreplaceable=[0],
+        ))
+        self.assertEqual(salvage(spans, EVENT, 10, Goal.fewest).cost, 10)
+
+    def test_the_largest_numbers_are_exact(self):
+        spans = [Span(LOW + 1, 1, HIGH), Span(-1, HIGH - 1, HIGH)]
+        answer = salvage(spans, Range(LOW, HIGH), HIGH)
+        self.assertEqual(answer.cuts, [Handover(0, 1, 0, Range(-1, 1))])
+        self.assertEqual(answer.gaps, [Range(LOW, LOW + 1), Range(HIGH - 1, HIGH)])
+        self.assertEqual(answer.cost, 2 * HIGH)
+
+    def test_a_refusal_is_raised(self):
+        with self.assertRaisesRegex(InvalidInput, "span 3 has a negative cost"):
+            salvage(SPANS + [Span(8, 9, -1)], EVENT, 0)
 
 
 unittest.main()

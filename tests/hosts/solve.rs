@@ -1,7 +1,7 @@
-// Calls solve from Rust. test/rust.sh puts this file in the built crate's tests.
+// Calls solve and salvage from Rust. test/rust.sh puts this file in the built crate's tests.
 use stet_spancover::{
-    solve, stet, Cover, Goal, Handover, InvalidInput, Obstacle, Outcome, Pick, Range,
-    ShortHandover, Span,
+    salvage, solve, stet, Cover, Goal, Handover, InvalidInput, Obstacle, Outcome, Pick, Range,
+    Salvaged, ShortHandover, Span,
 };
 
 const EVENT: Range = Range { start: 0, end: 100 };
@@ -63,4 +63,26 @@ fn a_refusal_names_its_span() {
     let error = solve(&[span(0, 100, 1), span(8, 9, -1)], &EVENT, 5, Goal::Cheapest).unwrap_err();
     assert!(matches!(error, stet::Error::Failed(InvalidInput::NegativeCost(1))));
     assert_eq!(error.to_string(), "span 1 has a negative cost");
+}
+
+#[test]
+fn each_goal_gets_its_own_salvage() {
+    let spans = [span(0, 45, 1), span(40, 90, 9), span(30, 49, 2), span(46, 90, 3)];
+    let cheapest = Salvaged {
+        picks: vec![
+            Pick { span: 0, portion: range(0, 37) },
+            Pick { span: 2, portion: range(37, 47) },
+            Pick { span: 3, portion: range(47, 90) },
+        ],
+        handovers: vec![Handover { from: 0, to: 2, at: 37, shared: range(30, 45) }],
+        cuts: vec![Handover { from: 2, to: 3, at: 47, shared: range(46, 49) }],
+        gaps: vec![range(90, 100)],
+        cost: 6,
+        irreplaceable: vec![0],
+    };
+    assert_eq!(salvage(&spans, &EVENT, 10, Goal::Cheapest).unwrap(), cheapest);
+    assert_eq!(salvage(&spans, &EVENT, 10, Goal::Fewest).unwrap().cost, 10);
+
+    let error = salvage(&spans, &EVENT, -1, Goal::Cheapest).unwrap_err();
+    assert!(matches!(error, stet::Error::Failed(InvalidInput::NegativeOverlap)));
 }

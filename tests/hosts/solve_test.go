@@ -1,4 +1,4 @@
-// Calls solve from Go. test/go.sh puts this file beside the built package.
+// Calls solve and salvage from Go. test/go.sh puts this file beside the built package.
 package spancover_test
 
 import (
@@ -65,4 +65,24 @@ func TestARefusalNamesItsSpan(t *testing.T) {
 	}
 	expectEqual(t, refusal.Value, 1)
 	expectEqual(t, err.Error(), "span 1 has a negative cost")
+}
+
+func TestEachGoalGetsItsOwnSalvage(t *testing.T) {
+	spans := []Span{{0, 45, 1}, {40, 90, 9}, {30, 49, 2}, {46, 90, 3}}
+	cheapest, err := Salvage(spans, event, 10, GoalCheapest)
+	expectEqual(t, err, nil)
+	expectEqual(t, cheapest, Salvaged{
+		Picks:         []Pick{{0, Range{0, 37}}, {2, Range{37, 47}}, {3, Range{47, 90}}},
+		Handovers:     []Handover{{From: 0, To: 2, At: 37, Shared: Range{30, 45}}},
+		Cuts:          []Handover{{From: 2, To: 3, At: 47, Shared: Range{46, 49}}},
+		Gaps:          []Range{{90, 100}},
+		Cost:          I128FromInt(6),
+		Irreplaceable: []Int{0},
+	})
+
+	fewest, _ := Salvage(spans, event, 10, GoalFewest)
+	expectEqual(t, fewest.Cost, I128FromInt(10))
+
+	_, err = Salvage(spans, event, -1, GoalCheapest)
+	expectEqual(t, err.Error(), "the required overlap is negative")
 }
