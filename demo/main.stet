@@ -1,6 +1,6 @@
 // An archivist has partial recordings of a three-hour concert, and pays to restore each one that's
 // used. Positions are minutes from the start, and costs are dollars.
-import spancover { Cover, Goal, Obstacle, Range, Span }
+import spancover { Goal, Obstacle, Pick, Range, Span }
 
 data Recording { name: Text, span: Span }
 
@@ -16,10 +16,10 @@ const recordings: List<Recording> = [
 
 fn name_of(span: Size) -> Text { recordings[span].name }
 
-fn print_cover(cover: Cover) {
-  for pick in cover.picks { Console.print("  {pick.portion}: {name_of(pick.span)}") }
-  Console.print("  cost: ${cover.cost}")
-  Console.print("  irreplaceable: {cover.irreplaceable.map(name_of).join(", ")}")
+fn print_order(picks: [Pick], cost: i128, irreplaceable: [Size]) {
+  for pick in picks { Console.print("  {pick.portion}: {name_of(pick.span)}") }
+  Console.print("  cost: ${cost}")
+  Console.print("  irreplaceable: {irreplaceable.map(name_of).join(", ")}")
 }
 
 fn describe(obstacle: Obstacle) -> Text {
@@ -34,17 +34,30 @@ fn plan(target: Range, overlap: Int, goal: Goal) {
   Console.print("The {goal.name} recordings of {target}, overlapping by {overlap} minutes")
   spans = recordings.map(recording => recording.span)
   match spancover.solve(spans, target, overlap, goal) {
-    :covered(cover) => print_cover(cover)
+    :covered(cover) => print_order(cover.picks, cover.cost, cover.irreplaceable)
     :blocked(obstacles) => {
       for obstacle in obstacles { Console.print("  impossible: {describe(obstacle)}") }
     }
   }
 }
 
+fn plan_salvage(target: Range, overlap: Int) {
+  Console.print("What can be salvaged of {target}, overlapping by {overlap} minutes where possible")
+  salvaged = spancover.salvage(recordings.map(recording => recording.span), target, overlap)
+  print_order(salvaged.picks, salvaged.cost, salvaged.irreplaceable)
+  for cut in salvaged.cuts {
+    Console.print("  hard cut at {cut.at}, from {name_of(cut.from)} to {name_of(cut.to)}")
+  }
+
+  for gap in salvaged.gaps { Console.print("  lost: {gap}") }
+}
+
 fn main() {
   plan(concert, 5, :cheapest)
   plan(concert, 5, :fewest)
 
-  // Longer crossfades, and the encore too.
-  plan(Range { ..concert, end: 200 }, 15, :cheapest)
+  // Longer crossfades, and the encore too. There's no cover, but most of it can be saved.
+  with_encore = Range { ..concert, end: 200 }
+  plan(with_encore, 15, :cheapest)
+  plan_salvage(with_encore, 15)
 }
