@@ -1,7 +1,10 @@
-// Laws about `solve`, and about the terms in its claims. This file is only here for its proofs.
+// Laws about `solve` and `salvage`, and about the terms in their claims. This file is only here for
+// its proofs.
 import ./proofs/bridging { every_cover_picks, obstacle_is_unbridged, removal_unbridges }
 import ./rules { has_some, is_bridged, is_cover, is_obstacle, is_short_handover, is_valid_input }
-import ./spancover { Goal, Obstacle, Outcome, Pick, Range, ShortHandover, Span, solve }
+import ./spancover {
+  Goal, Obstacle, Outcome, Pick, Range, Salvaged, ShortHandover, Span, salvage, solve,
+}
 
 // A span is called irreplaceable exactly if the target is blocked once that span is removed.
 pub fn solve_with_and_without(
@@ -33,6 +36,28 @@ pub fn solve_with_and_without(
   // Removing a span blocks the target exactly if it was the only bridge of some position.
   proof removal_unbridges(index, spans, target, overlap)
   (solve(spans, target, overlap, goal), solve(others, target, overlap, goal))
+}
+
+// If there's a cover, salvaging gives the very same one, even where several tie.
+pub fn solve_and_salvage(
+  spans: [Span],
+  target: Range,
+  overlap: Int,
+  goal: Goal,
+) -> (Outcome, Salvaged) {
+  claim succeeds == is_valid_input(spans, target, overlap)
+  claim if succeeds and result.0 is :covered(cover) {
+    result.1 == Salvaged {
+      picks: cover.picks,
+      handovers: cover.handovers,
+      cuts: [],
+      gaps: [],
+      cost: cover.cost,
+      irreplaceable: cover.irreplaceable,
+    }
+  }
+
+  (solve(spans, target, overlap, goal), salvage(spans, target, overlap, goal))
 }
 
 // Someone who's blocked finds more spans, and tries again.

@@ -9,11 +9,12 @@ pub module
 must not panic
 
 import ./proofs/bridging { cover_is_bridged, obstacle_is_unbridged }
+import ./proofs/salvaging { cover_is_a_salvage, salvage_is_a_cover, salvage_loses_nothing }
 import ./rules
 import ./solver/cores { find_cores }
 import ./solver/irreplaceable { find_irreplaceable }
 import ./solver/layout { Layout, lay_out, total_cost }
-import ./solver/obstacles { find_obstacles }
+import ./solver/obstacles { find_obstacles, gaps_among }
 import ./solver/problem { Problem }
 import ./solver/search { best_chain }
 
@@ -184,6 +185,15 @@ export fn solve(spans: [Span], target: Range, overlap: Whole, goal: Goal = :chea
   }
 
   Salvaged { picks, handovers, cost, irreplaceable, .. } = best_salvage(problem, obstacles, goal)
+  proof salvage_is_a_cover(picks, spans, target, overlap)
+  prove every other: List<Pick> {
+    if rules.is_cover(other, spans, target, overlap) {
+      rules.is_no_worse(cost, picks.size, other, spans, goal)
+    }
+  } by {
+    cover_is_a_salvage(other, spans, target, overlap)
+  }
+
   :covered(Cover { picks, handovers, cost, irreplaceable })
 }
 
@@ -192,15 +202,47 @@ export fn solve(spans: [Span], target: Range, overlap: Whole, goal: Goal = :chea
 // a cover, it picks the one that `solve` does. It takes O(n log n) time for n spans.
 export fn salvage(spans: [Span], target: Range, overlap: Whole, goal: Goal = :cheapest) -> Salvaged
     fails InvalidInput {
+  claim never panics
+  claim terminates
+  claim succeeds == rules.is_valid_input(spans, target, overlap)
+  claim if fails InvalidInput(refusal) { rules.is_fault_of(refusal, spans, target, overlap) }
+  claim if succeeds { rules.is_best_salvage(result, spans, target, overlap, goal) }
+  claim if succeeds { rules.are_the_gaps(result.gaps, spans, target) }
+  claim if succeeds { rules.is_increasing(result.irreplaceable) }
+
+  // Nothing that was recorded is lost, and nothing is assigned twice.
+  claim if succeeds {
+    rules.no_portions_overlap(result.picks) and every at in target.start..target.end {
+      rules.is_in_a_portion(at, result.picks) == rules.is_in_a_span(at, spans)
+    }
+  }
+
   problem = Problem(spans, target, overlap)
-  best_salvage(problem, find_obstacles(problem), goal)
+  salvaged = best_salvage(problem, find_obstacles(problem), goal)
+  proof salvage_loses_nothing(salvaged.picks, spans, target)
+  salvaged
 }
 
 // A cover is a salvage with no obstacles. Both calls come here, so they break ties the same way.
 fn best_salvage(problem: Problem, obstacles: [Obstacle], goal: Goal) -> Salvaged {
+  spec spans = problem.spans
+  spec target = problem.target
+  spec overlap = problem.overlap
+
+  proved require rules.are_the_obstacles(obstacles, spans, target, overlap)
+  claim rules.is_best_salvage(result, spans, target, overlap, goal)
+  claim rules.are_the_gaps(result.gaps, spans, target)
+  claim rules.is_increasing(result.irreplaceable)
+  claim if obstacles.is_empty() {
+    result.cuts.is_empty() and result.gaps.is_empty() and every index: Size {
+      result.irreplaceable.has(index) == rules.is_irreplaceable(index, spans, target, overlap)
+    }
+  }
+
   chain = best_chain(problem, goal)
   Layout { picks, handovers, cuts } = lay_out(chain, problem)
-  gaps = obstacles.filter_map(obstacle => if obstacle is :gap(gap) { gap } else { none })
+  gaps = gaps_among(obstacles)
   irreplaceable = find_irreplaceable(problem, find_cores(obstacles, problem.target))
+  prove if obstacles.is_empty() { rules.is_bridged(spans, target, overlap) }
   Salvaged { picks, handovers, cuts, gaps, cost: total_cost(chain), irreplaceable }
 }

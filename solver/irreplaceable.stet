@@ -18,12 +18,15 @@ type Leader { span: Size, end: Int, others_end: Int }
 // Returns the irreplaceable spans in order of their indexes.
 pub fn find_irreplaceable(problem: Problem, cores: [Range]) -> List<Size> {
   spec spans = problem.spans
+  spec target = problem.target
   spec overlap = problem.overlap
+  spec has_cover = cores == [target] and is_bridged(spans, target, overlap)
 
-  proved require every core in cores { is_bridged(spans, core, overlap) }
   claim is_increasing(result)
-  claim every index: Size {
-    result.has(index) == any core in cores { is_irreplaceable(index, spans, core, overlap) }
+  claim if has_cover {
+    every index: Size {
+      result.has(index) == is_irreplaceable(index, spans, target, overlap)
+    }
   }
 
   pieces = problem.pieces
@@ -31,17 +34,35 @@ pub fn find_irreplaceable(problem: Problem, cores: [Range]) -> List<Size> {
 
   var is_needed = List.filled(problem.spans.size, false), done = 1
   var leader = Leader { span: first.span, end: first.end, others_end: problem.target.start }
-  for core in cores {
+  for at, core in cores {
+    invariant is_leader(leader, done, problem) and is_needed.size == spans.size
+    invariant if has_cover {
+      are_irreplaceable(is_needed, problem)
+        and if at == 0 { done == 1 } else { is_marked_up_to(target.end, is_needed, problem) }
+    }
+
     if core.start == core.end { continue }
 
     while done < pieces.size and pieces[done].start < core.end {
+      // The leader is all that the sweep needs to know about the pieces behind it.
+      invariant is_leader(leader, done, problem) and is_needed.size == spans.size
+      invariant if has_cover {
+        are_irreplaceable(is_needed, problem)
+          and is_marked_up_to(pieces[done - 1].start, is_needed, problem)
+      }
+
       piece = pieces[done]
+      proof if has_cover {
+        only_the_leader_is_needed(leader, done, piece.start, problem)
+      }
+
       needed = min(problem.reach_needed(piece.start), core.end)
       if piece.start > core.start and leader.others_end < needed { is_needed[leader.span] = true }
       leader = leader.after(piece)
       done += 1
     }
 
+    proof if has_cover { only_the_leader_is_needed(leader, done, target.end, problem) }
     if leader.others_end < core.end { is_needed[leader.span] = true }
   }
 

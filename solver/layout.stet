@@ -1,29 +1,42 @@
 // Divides what was recorded among the pieces of a chain.
-import ../rules { are_handovers_of, cost_of, is_cover }
+import ../rules { cuts_of, handovers_of, is_midway, is_salvage, join_of, joins_of, score_of }
 import ../spancover { Handover, Pick, Range }
 import ./pieces { Piece }
 import ./problem { Problem }
-import ./search { is_chain }
+import ./search { chain_score, cuts_along, is_chain }
 
 pub data Layout { picks: List<Pick>, handovers: List<Handover>, cuts: List<Handover> }
 
 pub fn lay_out(chain: [Piece], problem: Problem) -> Layout {
-  claim if is_chain(chain, problem) {
-    is_cover(result.picks, problem.spans, problem.target, problem.overlap)
-      and are_handovers_of(result.handovers, result.picks, problem.spans)
-      and cost_of(result.picks, problem.spans) == chain.sum(piece => piece.cost)
-  }
+  spec spans = problem.spans
+  spec overlap = problem.overlap
 
-  claim result.picks.size == chain.size
+  proved require is_chain(chain, problem)
+  claim is_salvage(result.picks, spans, problem.target)
+  claim result.handovers == handovers_of(result.picks, spans, overlap)
+  claim result.cuts == cuts_of(result.picks, spans, overlap)
+  claim every join in joins_of(result.picks, spans) { is_midway(join) }
+  claim score_of(result.picks, spans, overlap) == chain_score(chain, overlap)
 
+  picks = picks_along(chain)
+  prove is_salvage(picks, spans, problem.target)
   var handovers = List<Handover>(), cuts = List<Handover>()
   for next in 1..chain.size {
+    invariant handovers == handovers_of(picks[..min(next, chain.size)], spans, overlap)
+    invariant cuts == cuts_of(picks[..min(next, chain.size)], spans, overlap)
+    invariant cuts.size == cuts_along(chain[..min(next, chain.size)], overlap)
+    invariant every join in joins_of(picks[..min(next, chain.size)], spans) { is_midway(join) }
+
+    prove joins_of(picks[..next + 1], spans)
+      == joins_of(picks[..next], spans) + join_of(picks[next - 1], picks[next], spans)
+    prove join_of(picks[next - 1], picks[next], spans)
+      == if join_between(chain[next - 1], chain[next]) is some(join) { [join] } else { [] }
     join = join_between(chain[next - 1], chain[next]) else continue
     is_short = i128(join.shared.end) - join.shared.start < problem.overlap
     if is_short { cuts.push(join) } else { handovers.push(join) }
   }
 
-  Layout { picks: picks_along(chain), handovers, cuts }
+  Layout { picks, handovers, cuts }
 }
 
 // Returns none if there's a gap between the two.
@@ -37,6 +50,23 @@ fn join_between(from: Piece, to: Piece) -> Handover? {
 
 // Gives each piece the stretch between its joins. On a side with no join, it keeps all that it has.
 fn picks_along(chain: [Piece]) -> List<Pick> {
+  claim result.size == chain.size
+  claim every i, pick in result {
+    pick.span == chain[i].span
+      and pick.portion.start
+        == (if i == 0 {
+          chain[i].start
+        } else {
+          join_between(chain[i - 1], chain[i])?.at else chain[i].start
+        })
+      and pick.portion.end
+        == (if i == chain.size - 1 {
+          chain[i].end
+        } else {
+          join_between(chain[i], chain[i + 1])?.at else chain[i].end
+        })
+  }
+
   var picks = List<Pick>()
   for at, piece in chain {
     var portion = Range { start: piece.start, end: piece.end }

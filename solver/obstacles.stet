@@ -1,7 +1,7 @@
 // Finds what prevents a cover.
 import ../rules {
-  has_bridge, has_every_short_handover, has_short_handover_at, is_bridged_apart_from, is_explained,
-  is_in_a_gap, is_in_a_span, is_left_to_right, is_obstacle, is_short_handover, stretch_of,
+  are_the_obstacles, has_bridge, has_short_handover_at, is_explained, is_in_a_gap, is_in_a_span,
+  is_left_to_right, is_obstacle, is_short_handover, stretch_of,
 }
 import ../spancover { Obstacle, Range, ShortHandover }
 import ./problem { Problem }
@@ -11,14 +11,7 @@ pub fn find_obstacles(problem: Problem) -> List<Obstacle> {
   spec spans = problem.spans
   spec overlap = problem.overlap
 
-  claim every obstacle in result { is_obstacle(obstacle, spans, problem.target, overlap) }
-  claim every at in problem.target.start..problem.target.end {
-    is_in_a_span(at, spans) or is_in_a_gap(at, result)
-  }
-
-  claim has_every_short_handover(result, spans, problem.target, overlap)
-  claim is_bridged_apart_from(result, spans, problem.target, overlap)
-  claim is_left_to_right(result)
+  claim are_the_obstacles(result, spans, problem.target, overlap)
 
   target = problem.target
   var obstacles = List<Obstacle>()
@@ -83,4 +76,19 @@ pub fn find_obstacles(problem: Problem) -> List<Obstacle> {
   }
 
   obstacles
+}
+
+pub fn gaps_among(obstacles: [Obstacle]) -> List<Range> {
+  claim every gap in result { obstacles.has(:gap(gap)) }
+  claim every obstacle in obstacles {
+    if obstacle is :gap(gap) { result.has(gap) }
+  }
+
+  claim if is_left_to_right(obstacles) {
+    every j in 0..result.size {
+      every i in 0..j { result[i].start < result[j].start }
+    }
+  }
+
+  obstacles.filter_map(obstacle => if obstacle is :gap(gap) { gap } else { none })
 }

@@ -17,6 +17,14 @@ spec fn is_leader(leader: Leader, done: Int, problem: Problem) -> Bool {
     })
 }
 
+spec fn are_irreplaceable(marks: [Bool], problem: Problem) -> Bool {
+  every index in 0..marks.size {
+    if marks[index] {
+      is_irreplaceable(index, problem.spans, problem.target, problem.overlap)
+    }
+  }
+}
+
 // Each span that's the only bridge of a position up to `position` is marked.
 spec fn is_marked_up_to(position: Int, marks: [Bool], problem: Problem) -> Bool {
   every at in problem.target.start + 1..position + 1 {
