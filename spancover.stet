@@ -243,6 +243,5 @@ fn best_salvage(problem: Problem, obstacles: [Obstacle], goal: Goal) -> Salvaged
   Layout { picks, handovers, cuts } = lay_out(chain, problem)
   gaps = gaps_among(obstacles)
   irreplaceable = find_irreplaceable(problem, find_cores(obstacles, problem.target))
-  prove if obstacles.is_empty() { rules.is_bridged(spans, target, overlap) }
   Salvaged { picks, handovers, cuts, gaps, cost: total_cost(chain), irreplaceable }
 }

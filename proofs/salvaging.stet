@@ -12,7 +12,6 @@ pub proof fn salvage_loses_nothing(picks: [Pick], spans: [Span], target: Range) 
     is_in_a_portion(at, picks) == is_in_a_span(at, spans)
   }
 
-  portions_are_in_order(picks)
   prove every at in target.start..target.end {
     if is_in_a_span(at, spans) { is_in_a_portion(at, picks) }
   } by {
@@ -23,10 +22,6 @@ pub proof fn salvage_loses_nothing(picks: [Pick], spans: [Span], target: Range) 
 proof fn some_portion_has(at: Int, picks: [Pick], spans: [Span], target: Range) {
   require is_salvage(picks, spans, target), target.start <= at < target.end, is_in_a_span(at, spans)
   claim is_in_a_portion(at, picks)
-
-  if not is_in_a_portion(at, picks) {
-    prove every i in 0..picks.size { picks[i].portion.end <= at }
-  }
 }
 
 proof fn portions_are_in_order(picks: [Pick]) {

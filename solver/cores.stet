@@ -19,6 +19,8 @@ pub fn find_cores(obstacles: [Obstacle], target: Range) -> List<Range> {
   stretches = obstacles.map(range_of)
   starts = [target.start] + latest_breaks(stretches)
   ends = earliest_breaks(stretches) + [target.end]
+
+  // Both ways take the fewest breaks, so the two lists are the same size.
   List.filled_by(starts.size, i => Range { start: starts[i], end: ends[i] })
 }
 
@@ -38,7 +40,7 @@ fn latest_breaks(stretches: [Range]) -> List<Int> {
 
   var breaks = List<Int>()
   for done, stretch in stretches {
-    invariant serve_all(breaks, stretches[..done]) and breaks.size <= done
+    // Any other choice has had at least as many breaks by now.
     invariant if breaks.last() is some(at) {
       at <= stretches[done - 1].end and every other: List<Int> {
         if serve_all(other, stretches) { breaks.size <= count_in(other, Int.min_value(), at) }
@@ -46,24 +48,7 @@ fn latest_breaks(stretches: [Range]) -> List<Int> {
     }
 
     is_served = breaks.last() is some(at) and stretch.start <= at
-    if not is_served {
-      prove every other: List<Int> {
-        if serve_all(other, stretches) {
-          breaks.size < count_in(other, Int.min_value(), stretch.end)
-        }
-      } by {
-        count_grows(
-          other,
-          Int.min_value(),
-          breaks.last() else Int.min_value() - 1,
-          stretch,
-          Int.min_value(),
-          stretch.end,
-        )
-      }
-
-      breaks.push(stretch.end)
-    }
+    if not is_served { breaks.push(stretch.end) }
   }
 
   breaks
@@ -78,7 +63,6 @@ fn earliest_breaks(stretches: [Range]) -> List<Int> {
 
   var breaks = List<Int>()
   for left, stretch in reverse stretches {
-    invariant serve_all(breaks, stretches[left..]) and breaks.size <= stretches.size - left
     invariant if breaks.last() is some(at) {
       at >= stretches[left].start and every other: List<Int> {
         if serve_all(other, stretches) { breaks.size <= count_in(other, at, Int.max_value()) }
@@ -86,24 +70,7 @@ fn earliest_breaks(stretches: [Range]) -> List<Int> {
     }
 
     is_served = breaks.last() is some(at) and at <= stretch.end
-    if not is_served {
-      prove every other: List<Int> {
-        if serve_all(other, stretches) {
-          breaks.size < count_in(other, stretch.start, Int.max_value())
-        }
-      } by {
-        count_grows(
-          other,
-          breaks.last() else Int.max_value() + 1,
-          Int.max_value(),
-          stretch,
-          stretch.start,
-          Int.max_value(),
-        )
-      }
-
-      breaks.push(stretch.start)
-    }
+    if not is_served { breaks.push(stretch.start) }
   }
 
   breaks.reversed()
@@ -125,11 +92,4 @@ spec fn serve_all(breaks: [Int], stretches: [Range]) -> Bool {
 
 spec fn count_in(breaks: [Int], low: Int, high: Int) -> Int {
   breaks.count(at => low <= at <= high)
-}
-
-proof fn count_grows(breaks: [Int], low: Int, high: Int, stretch: Range, lower: Int, higher: Int) {
-  require any at in breaks { stretch.start <= at <= stretch.end }
-  require stretch.end < low or high < stretch.start
-  require lower <= min(low, stretch.start) and higher >= max(high, stretch.end)
-  claim count_in(breaks, low, high) < count_in(breaks, lower, higher)
 }

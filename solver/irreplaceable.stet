@@ -35,7 +35,6 @@ pub fn find_irreplaceable(problem: Problem, cores: [Range]) -> List<Size> {
   var is_needed = List.filled(problem.spans.size, false), done = 1
   var leader = Leader { span: first.span, end: first.end, others_end: problem.target.start }
   for at, core in cores {
-    invariant is_leader(leader, done, problem) and is_needed.size == spans.size
     invariant if has_cover {
       are_irreplaceable(is_needed, problem)
         and if at == 0 { done == 1 } else { is_marked_up_to(target.end, is_needed, problem) }

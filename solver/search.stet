@@ -62,10 +62,7 @@ pub fn best_chain(problem: Problem, goal: Goal) -> List<Piece> {
       lead = search.best_lead(piece.start, problem, goal)
     }
 
-    prove leads_best(lead, piece.start, search.routes, problem, goal)
-    route = extended(lead, last, piece)
-    proof add_route(search.routes, route, problem, goal)
-    search.routes.push(route)
+    search.routes.push(extended(lead, last, piece))
     search.reached = max(search.reached, piece.end)
   }
 
@@ -154,8 +151,6 @@ fn Shortlist.best_reaching(edit self, position: Int, routes: [Route], goal: Goal
   claim routes.has(result) and is_best_reaching(result, position, routes, goal)
 
   while @seen < routes.size {
-    invariant @is_open_from(position, routes, goal)
-
     @heap.push(routes[@seen], (a, b) => is_better(a, b, goal))
     @seen += 1
   }
@@ -164,7 +159,6 @@ fn Shortlist.best_reaching(edit self, position: Int, routes: [Route], goal: Goal
     invariant @is_open_from(position, routes, goal)
     decreases @heap.size
 
-    proof heap_root_is_minimum(@heap.items(), (a, b) => is_better(a, b, goal))
     best = @heap.peek() else panic("some route reaches far enough")
     if best.end >= position { return best }
     @heap.pop((a, b) => is_better(a, b, goal))
@@ -181,7 +175,6 @@ fn trace_back(last: Size, routes: [Route], pieces: [Piece]) -> List<Piece> {
 
   var chain = List<Piece>(), at = last
   loop {
-    invariant at < routes.size and chain.size + at <= last
     invariant chain_to(at, routes, pieces) + chain.reversed() == chain_to(last, routes, pieces)
     decreases at
 

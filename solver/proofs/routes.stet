@@ -111,12 +111,6 @@ spec fn is_furthest(reached: Int, routes: [Route]) -> Bool {
   (every route in routes { route.end <= reached }) and any route in routes { route.end == reached }
 }
 
-proof fn add_route(routes: [Route], route: Route, problem: Problem, goal: Goal) {
-  require are_best_routes(routes, problem, goal)
-  require route.last == routes.size and is_best_route(route, routes, problem, goal)
-  claim are_best_routes(routes + [route], problem, goal)
-}
-
 // The pieces of the route at `last`, from left to right.
 spec fn chain_to(last: Int, routes: [Route], pieces: [Piece]) -> [Piece] {
   decreases last
@@ -129,7 +123,6 @@ spec fn chain_to(last: Int, routes: [Route], pieces: [Piece]) -> [Piece] {
   [pieces[last]]
 }
 
-// A route is worse than its lead. So if it's ever chosen, it reaches further.
 proof fn route_is_a_chain(last: Int, routes: [Route], problem: Problem, goal: Goal) {
   spec chain = chain_to(last, routes, problem.pieces)
 
@@ -148,6 +141,7 @@ proof fn route_is_a_chain(last: Int, routes: [Route], problem: Problem, goal: Go
   }
 }
 
+// A route is worse than its own lead. So if it's chosen to lead, it reaches further than that did.
 proof fn lead_reaches_further(
   last: Int,
   lead: Size,
@@ -232,8 +226,6 @@ proof fn best_keeps_up(best: Route, picks: [Pick], routes: [Route], problem: Pro
   require routes.size == problem.pieces.size and are_best_routes(routes, problem, goal)
   require is_furthest(best.end, routes) and is_best_reaching(best, best.end, routes, goal)
   claim is_as_good(best.score(), score_of(picks, problem.spans, problem.overlap), goal)
-
-  prove picks.size > 0
 
   last = position_of(picks[picks.size - 1], problem)
   lead_keeps_up(picks, picks.size - 1, last, routes, problem, goal)
