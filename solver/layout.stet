@@ -20,6 +20,7 @@ pub fn lay_out(chain: [Piece], problem: Problem) -> Layout {
 
   picks = picks_along(chain)
   prove is_salvage(picks, spans, problem.target)
+
   var handovers = List<Handover>(), cuts = List<Handover>()
   for next in 1..chain.size {
     invariant handovers == handovers_of(picks[..min(next, chain.size)], spans, overlap)
@@ -31,6 +32,7 @@ pub fn lay_out(chain: [Piece], problem: Problem) -> Layout {
       == joins_of(picks[..next], spans) + join_of(picks[next - 1], picks[next], spans)
     prove join_of(picks[next - 1], picks[next], spans)
       == if join_between(chain[next - 1], chain[next]) is some(join) { [join] } else { [] }
+
     join = join_between(chain[next - 1], chain[next]) else continue
     is_short = i128(join.shared.end) - join.shared.start < problem.overlap
     if is_short { cuts.push(join) } else { handovers.push(join) }
@@ -52,19 +54,11 @@ fn join_between(from: Piece, to: Piece) -> Handover? {
 fn picks_along(chain: [Piece]) -> List<Pick> {
   claim result.size == chain.size
   claim every i, pick in result {
+    before = if i > 0 { join_between(chain[i - 1], chain[i]) } else { none }
+    after = if i + 1 < chain.size { join_between(chain[i], chain[i + 1]) } else { none }
     pick.span == chain[i].span
-      and pick.portion.start
-        == (if i == 0 {
-          chain[i].start
-        } else {
-          join_between(chain[i - 1], chain[i])?.at else chain[i].start
-        })
-      and pick.portion.end
-        == (if i == chain.size - 1 {
-          chain[i].end
-        } else {
-          join_between(chain[i], chain[i + 1])?.at else chain[i].end
-        })
+      and pick.portion.start == (before?.at else chain[i].start)
+      and pick.portion.end == (after?.at else chain[i].end)
   }
 
   var picks = List<Pick>()

@@ -84,9 +84,8 @@ pub fn best_chain(problem: Problem, goal: Goal) -> List<Piece> {
 fn Search.best_lead(edit self, start: Int, problem: Problem, goal: Goal) -> Route {
   proved require are_best_routes(@routes, problem, goal) and is_furthest(@reached, @routes)
   proved require 0 < @routes.size < problem.pieces.size
-  proved require problem.pieces[@routes.size - 1].start
-    < start
-    == problem.pieces[@routes.size].start
+  proved require start == problem.pieces[@routes.size].start
+  proved require start > problem.pieces[@routes.size - 1].start
   proved require @is_ready_for(start, problem, goal)
   claim @routes == old @routes and @reached == old @reached
   claim @is_ready_for(start, problem, goal)
@@ -97,8 +96,11 @@ fn Search.best_lead(edit self, start: Int, problem: Problem, goal: Goal) -> Rout
     route.can_lead_to(start, problem) == (route.end >= min(start, @reached))
   }
 
+  // Where there's a cover, some route can always hand over, and so none has a cut.
   prove if is_bridged(problem.spans, problem.target, problem.overlap) {
     @reached >= problem.reach_needed(start) and every route in @routes { route.cuts == 0 }
+  } by {
+    some_route_reaches(start, @routes, problem, goal)
   }
 
   // Before a gap, a route only has to get to its edge.

@@ -111,6 +111,14 @@ spec fn is_furthest(reached: Int, routes: [Route]) -> Bool {
   (every route in routes { route.end <= reached }) and any route in routes { route.end == reached }
 }
 
+proof fn some_route_reaches(at: Int, routes: [Route], problem: Problem, goal: Goal) {
+  require is_bridged(problem.spans, problem.target, problem.overlap)
+  require problem.target.start < at <= problem.target.end
+  require are_best_routes(routes, problem, goal)
+  require every i in routes.size..problem.pieces.size { problem.pieces[i].start >= at }
+  claim any route in routes { route.end >= problem.reach_needed(at) }
+}
+
 // The pieces of the route at `last`, from left to right.
 spec fn chain_to(last: Int, routes: [Route], pieces: [Piece]) -> [Piece] {
   decreases last
