@@ -1,8 +1,8 @@
 # spancover
 Picks the cheapest or the fewest spans that cover a target, with a required overlap wherever one
 hands over to the next. It names the spans that every cover needs, and if there's no cover, it says
-what prevents one. Use it to piece an event together from partial recordings, or to fill a watch
-from shifts that have to overlap.
+what prevents one, or salvages all that there is. Use it to piece an event together from partial
+recordings, or to fill a watch from shifts that have to overlap.
 
 Add it to your project with `stet add DIR local/spancover`, where DIR is this folder.
 
@@ -34,9 +34,17 @@ use span 0 for 0..55
 use span 1 for 55..100
 cost 9, irreplaceable [0]
 ```
-demo/main.stet is a longer example, with named recordings and a target that can't be covered.
+demo/main.stet is a longer example, with named recordings, and a target that can't be covered and is
+salvaged instead.
 
-## The call
+## Which call to use
+- Use `solve` when only a full cover will do, as with a watch that can't be left empty. If there's
+  none, it picks nothing, and tells you what to go and find.
+- Use `salvage` when you have to make do with what there is, as with an event whose lost moments
+  can't be found. It always picks, so look at its `gaps` and `cuts` to see what you're putting up
+  with. If there's a full cover, it gives you the same one as `solve`.
+
+## solve
 `solve(spans, target, overlap, goal = :cheapest)`
 
 - Positions and costs are whole numbers in your own units, such as frames and cents. A range has its
@@ -63,8 +71,50 @@ Or it returns `:blocked(obstacles)`, from left to right. Any one of them prevent
 | `:gap(range)` | No span has any of this part of the target, which runs to a span or the target's edge on both sides. |
 | `:short_handover(short)` | The span `to` starts after `from`, meets it and goes on past its end, but what they have `shared` is too short, and no span extends past both ends of it. It lies inside the target, and touches neither edge. |
 
-It takes O(n log n) time for n spans, however long the target is. A million spans took up to 0.7
-seconds and 200 MB.
+## salvage
+`salvage(spans, target, overlap, goal = :cheapest)`
+
+It takes and refuses the same input as `solve`, and is never blocked. It keeps every position of the
+target that any span has, whatever that costs. Where two picks meet and their spans share less than
+the overlap, that's a *cut*: a hard join. It makes as few cuts as it can, and only then does the
+goal decide. No overlap is required at a gap's edges, and a gap isn't a cut.
+
+```stet
+spans = [
+  Span { start: 0, end: 50, cost: 2 },
+  Span { start: 48, end: 52, cost: 70 },
+  Span { start: 60, end: 63, cost: 1 },
+]
+
+salvaged = spancover.salvage(spans, Range { start: 0, end: 100 }, 5)
+for pick in salvaged.picks { Console.print("use span {pick.span} for {pick.portion}") }
+for cut in salvaged.cuts { Console.print("cut at {cut.at}, sharing only {cut.shared}") }
+for gap in salvaged.gaps { Console.print("lost {gap}") }
+```
+```
+use span 0 for 0..49
+use span 1 for 49..52
+use span 2 for 60..63
+cut at 49, sharing only 48..50
+lost 52..60
+lost 63..100
+```
+
+It returns a `Salvaged`, which has:
+
+| Field | What it holds |
+|-|-|
+| `picks` | The chosen spans from left to right, each with its `portion` of the target |
+| `handovers` | The joins that have the required overlap, from left to right. There's none at a cut or a gap, so match them to picks by `from` and `to`, and not by their places in the lists |
+| `cuts` | The joins that don't, from left to right, with the same fields. `shared` is empty if the two spans only touch |
+| `gaps` | The ranges that no span has, each one whole, from left to right |
+| `cost` | The total, as an i128 |
+| `irreplaceable` | The spans without which a recorded position would be lost, or more cuts would be needed, in order of their indexes |
+
+## Speed
+Both calls take O(n log n) time for n spans, however long the target is and however many gaps and
+cuts it has. On a million spans, each took about a second or less in most shapes, and under 300 MB.
+In the slowest shapes found, `solve` took 2 seconds and `salvage` took 4.5. JavaScript is slower.
 
 ## From other languages
 Build it with `stet release spancover.stet --lib python -o DIR`, or another language in place of
@@ -76,10 +126,10 @@ and have to beyond that range.
 
 ## What's proved
 For every input:
-- `solve` always ends, never panics, and fails on just the input that's listed above. The error
+- Each call always ends, never panics, and fails on just the input that's listed above. The error
   names a fault that the input really has, and if that's in a span, which one.
 
-When it returns a cover:
+When `solve` returns a cover:
 - The portions tile the target exactly, and each lies inside its own span.
 - Neighboring picks share at least the required overlap, and hand over in the middle of it.
 - The cost is the picks' total, and no other cover is better by your goal or its tiebreak.
@@ -98,19 +148,33 @@ When it returns `:blocked`:
 - You can't ignore any. You're still blocked if no span that you add has any of a listed gap, or if
   none extends past both ends of a listed short handover.
 
-The claims are on `solve` and in proved.stet. Their terms are defined there and in rules.stet, and
-share no code with the solver. The proofs are about the Stet source, and assume that memory doesn't
-run out.
+When `salvage` returns:
+- Each position of the target is either in exactly one portion, whose span has it, or in one listed
+  gap, which no span has any of. Portions are never empty and stay within the target. Gaps are
+  whole.
+- Wherever two portions meet, and nowhere else, it lists a join, at the middle of what their spans
+  share. That's a handover if they share the required overlap, and a cut if they don't.
+- The cost is the picks' total. No other salvage has fewer cuts, and none with as few is better by
+  your goal or its tiebreak.
+- Each list is in order, with no repeats.
+- If `solve` gives a cover, the picks, handovers, cost and irreplaceable spans are the very same,
+  and there are no cuts and no gaps. If it doesn't, which spans are irreplaceable is only tested.
+
+The claims are on the two calls and in proved.stet. Their terms are defined there and in rules.stet,
+and share no code with the solver. The proofs are about the Stet source, and assume that memory
+doesn't run out.
 
 To rely on them, put a claim such as `claim never panics` or `claim terminates` on your own function
-that calls `solve`. Stet refuses that call under a `must not panic` or `must terminate` line of
+that calls the package. Stet refuses that call under a `must not panic` or `must terminate` line of
 yours, since it doesn't use a package's claims for those.
 
 ## What's only tested
-- That the claims' terms mean what the spec does. tests/model.tests compares the answers with a
-  model that uses none of them, and tries every sequence of spans.
+- Which spans are irreplaceable in a salvage that has cuts or gaps. tests/salvage_model.tests
+  removes each span in turn, and sees whether a position is lost or more cuts are needed.
+- That the claims' terms mean what the spec does. tests/model.tests and tests/salvage_model.tests
+  compare the answers with slow models that use none of them.
 - The default goal, and the messages.
-- The code that copies values to and from another language. The scripts in test/ call `solve` from
-  Python, C, Rust, Go and JavaScript, built as `js` and as `wasm`. No test calls it from Swift or
-  Kotlin.
+- The code that copies values to and from another language. The scripts in test/ make both calls
+  from Python, C, Rust, Go and JavaScript, built as `js` and as `wasm`. No test calls them from
+  Swift or Kotlin.
 - The running time, which test/large.stet measures on a million spans.
