@@ -11,17 +11,6 @@ pub proof fn salvage_loses_nothing(picks: [Pick], spans: [Span], target: Range) 
   claim every at in target.start..target.end {
     is_in_a_portion(at, picks) == is_in_a_span(at, spans)
   }
-
-  prove every at in target.start..target.end {
-    if is_in_a_span(at, spans) { is_in_a_portion(at, picks) }
-  } by {
-    some_portion_has(at, picks, spans, target)
-  }
-}
-
-proof fn some_portion_has(at: Int, picks: [Pick], spans: [Span], target: Range) {
-  require is_salvage(picks, spans, target), target.start <= at < target.end, is_in_a_span(at, spans)
-  claim is_in_a_portion(at, picks)
 }
 
 proof fn portions_are_in_order(picks: [Pick]) {

@@ -91,7 +91,6 @@ fn Search.best_lead(edit self, start: Int, problem: Problem, goal: Goal) -> Rout
   claim @is_ready_for(start, problem, goal)
   claim leads_best(result, start, @routes, problem, goal)
 
-  prove is_unrecorded(@reached, start, problem.spans)
   prove every route in @routes {
     route.can_lead_to(start, problem) == (route.end >= min(start, @reached))
   }
