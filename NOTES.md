@@ -1,7 +1,15 @@
 # Notes
 
 ## Open questions about the spec
-None.
+The ticket "Put joins on whole frames" moves every join to the nearest multiple of the step. Twice
+that clashes with an older rule, which I kept. Neither can happen if all the spans start and end on
+multiples.
+- What if the two spans share no multiple? With 0..47 and 43..100 and a step of 10, a join at 40 or
+  50 would give a span positions that it doesn't have, against rules 1 and 8. For now the join stays
+  at 45, and nothing but its position shows that it's off the step.
+- What if two joins are nearest to the same multiple? With 0..54, 44..55 and 45..100 and a step of
+  5, both would go to 50, and the span between them would be paid for and get no portion. For now
+  one gets 50 and the other stays at 49. Should that one go to a further multiple, here 45?
 
 ## Rules that must always hold
 When I ask for a cover:
@@ -24,10 +32,24 @@ When I ask for a salvage:
 11. A span is called irreplaceable exactly when, without it, some recorded moment of my target would
     be lost, or more cuts would be needed.
 
+When I give either call a step:
+
+12. A join that the step moves lands on a multiple of the step.
+13. The step never changes which spans I order or what I pay, or whether I get a cover. Nor does it
+    change the shared stretches, which joins are cuts, the gaps, the irreplaceable spans or a
+    blocked answer.
+14. With a step of 1, or none given, every join is at its middle.
+
 ## Other rules
-- A handover or a cut is at the middle of the stretch that the two spans share, rounded down, which
-  leaves the most room on both sides for a crossfade. The required overlap is the length of that
-  whole stretch, and not a margin on each side of the point.
+- A join is a handover or a cut. Its middle is that of the stretch that the two spans share, rounded
+  down, which leaves the most room on both sides for a crossfade. The required overlap is the length
+  of that whole stretch, and not a margin on each side of the point.
+- A join moves from its middle to the nearest multiple of the step in the shared stretch, whose two
+  ends count. Of two that are equally near, it takes the earlier. If there's none, it stays.
+  Multiples are counted from 0, in both directions. The target's ends and a gap's edges never move.
+- If several joins would move to the same multiple, the one whose middle is nearest gets it, and the
+  others stay. Of two that are equally near, it's the later join, so that a tie moves a join earlier.
+- Both calls refuse a step below 1, even for an empty target, and before any other fault.
 - Two handovers may use the same stretch. With an overlap of 10, the spans 0..54, 44..55 and 45..100
   are a cover, in which the middle one gets just 49..50. A portion is never empty.
 - A blocked answer names no irreplaceable spans.
