@@ -240,7 +240,7 @@ fn best_salvage(problem: Problem, obstacles: [Obstacle], goal: Goal) -> Salvaged
   }
 
   chain = best_chain(problem, goal)
-  Layout { picks, handovers, cuts } = lay_out(chain, problem)
+  Layout { picks, handovers, cuts } = lay_out(chain, problem, 1)
   gaps = gaps_among(obstacles)
   irreplaceable = find_irreplaceable(problem, find_cores(obstacles, problem.target))
   Salvaged { picks, handovers, cuts, gaps, cost: total_cost(chain), irreplaceable }

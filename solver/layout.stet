@@ -1,24 +1,25 @@
 // Divides what was recorded among the pieces of a chain.
 import ../rules { cuts_of, handovers_of, is_midway, is_salvage, join_of, joins_of, score_of }
 import ../spancover { Handover, Pick, Range }
+import ./multiples { nearest_multiple }
 import ./pieces { Piece }
 import ./problem { Problem }
 import ./search { chain_score, cuts_along, is_chain }
 
 pub data Layout { picks: List<Pick>, handovers: List<Handover>, cuts: List<Handover> }
 
-pub fn lay_out(chain: [Piece], problem: Problem) -> Layout {
+pub fn lay_out(chain: [Piece], problem: Problem, step: Int) -> Layout {
   spec spans = problem.spans
   spec overlap = problem.overlap
 
-  proved require is_chain(chain, problem)
+  proved require is_chain(chain, problem) and step >= 1
   claim is_salvage(result.picks, spans, problem.target)
   claim result.handovers == handovers_of(result.picks, spans, overlap)
   claim result.cuts == cuts_of(result.picks, spans, overlap)
   claim every join in joins_of(result.picks, spans) { is_midway(join) }
   claim score_of(result.picks, spans, overlap) == chain_score(chain, overlap)
 
-  picks = picks_along(chain)
+  picks = picks_along(chain, step)
   prove is_salvage(picks, spans, problem.target)
 
   var handovers = List<Handover>(), cuts = List<Handover>()
@@ -30,10 +31,9 @@ pub fn lay_out(chain: [Piece], problem: Problem) -> Layout {
 
     prove joins_of(picks[..next + 1], spans)
       == joins_of(picks[..next], spans) + join_of(picks[next - 1], picks[next], spans)
-    prove join_of(picks[next - 1], picks[next], spans)
-      == if join_between(chain[next - 1], chain[next]) is some(join) { [join] } else { [] }
 
-    join = join_between(chain[next - 1], chain[next]) else continue
+    midway = join_before(next, chain) else continue
+    join = Handover { ..midway, at: picks[next].portion.start }
     is_short = i128(join.shared.end) - join.shared.start < problem.overlap
     if is_short { cuts.push(join) } else { handovers.push(join) }
   }
@@ -41,8 +41,13 @@ pub fn lay_out(chain: [Piece], problem: Problem) -> Layout {
   Layout { picks, handovers, cuts }
 }
 
-// Returns none if there's a gap between the two.
-fn join_between(from: Piece, to: Piece) -> Handover? {
+// Returns the join that leads to the piece at `next`, as it is with no step. There's none at the
+// chain's ends, or across a gap.
+fn join_before(next: Int, chain: [Piece]) -> Handover? {
+  if not (0 < next < chain.size) { return none }
+
+  from = chain[next - 1]
+  to = chain[next]
   if from.end < to.start { return none }
 
   shared = Range { start: to.start, end: from.end }
@@ -50,26 +55,40 @@ fn join_between(from: Piece, to: Piece) -> Handover? {
   Handover { from: from.span, to: to.span, at: middle, shared }
 }
 
+// Where that join falls with a step. Only the nearest join may move to a multiple, since two that
+// went to the same one would leave a piece with no portion.
+fn position_of_join(next: Size, chain: [Piece], step: Int) -> Int? {
+  proved require step >= 1
+
+  join = try join_before(next, chain)
+  multiple = nearest_multiple(join.at, join.shared, step) else return join.at
+  if multiple == join.at { return multiple }
+
+  // A join that's nearer lies on the multiple's side, and a tie goes to the later of the two.
+  is_forward = join.at < multiple
+  rival = join_before(if is_forward { next + 1 } else { next - 1 }, chain) else return multiple
+  if nearest_multiple(rival.at, rival.shared, step) != multiple { return multiple }
+
+  is_earlier_nearer = 2 * i128(multiple) < i128(join.at) + rival.at
+  if is_earlier_nearer == is_forward { multiple } else { join.at }
+}
+
 // Gives each piece the stretch between its joins. On a side with no join, it keeps all that it has.
-fn picks_along(chain: [Piece]) -> List<Pick> {
+fn picks_along(chain: [Piece], step: Int) -> List<Pick> {
+  proved require step >= 1
   claim result.size == chain.size
   claim every i, pick in result {
-    before = if i > 0 { join_between(chain[i - 1], chain[i]) } else { none }
-    after = if i + 1 < chain.size { join_between(chain[i], chain[i + 1]) } else { none }
     pick.span == chain[i].span
-      and pick.portion.start == (before?.at else chain[i].start)
-      and pick.portion.end == (after?.at else chain[i].end)
+      and pick.portion.start == (position_of_join(i, chain, step) else chain[i].start)
+      and pick.portion.end == (position_of_join(i + 1, chain, step) else chain[i].end)
   }
 
-  var picks = List<Pick>()
+  var picks = List<Pick>(), before: Int? = none
   for at, piece in chain {
-    var portion = Range { start: piece.start, end: piece.end }
-    if at > 0 and join_between(chain[at - 1], piece) is some(join) { portion.start = join.at }
-    if at + 1 < chain.size and join_between(piece, chain[at + 1]) is some(join) {
-      portion.end = join.at
-    }
-
+    after = position_of_join(at + 1, chain, step)
+    portion = Range { start: before else piece.start, end: after else piece.end }
     picks.push(Pick { span: piece.span, portion })
+    before = after
   }
 
   picks

@@ -1,0 +1,26 @@
+fn range(start: Int, end: Int) -> Range { Range { start, end } }
+
+test "multiples are counted from 0 in both directions, and a tie goes to the earlier" {
+  wide = range(-100, 100)
+  expect [40, 44, 45, 46].map(middle => nearest_multiple(middle, wide, 10)) == [40, 40, 40, 50]
+  expect [-46, -45, -44, -1].map(middle => nearest_multiple(middle, wide, 10)) == [-50, -50, -40, 0]
+}
+
+test "either end of the shared stretch will do, but nothing past it" {
+  expect nearest_multiple(42, range(40, 44), 10) == 40
+  expect nearest_multiple(48, range(46, 50), 10) == 50
+  expect nearest_multiple(45, range(41, 49), 10) is none
+}
+
+test "a tie goes to the later multiple if the earlier isn't shared" {
+  expect nearest_multiple(42, range(41, 44), 4) == 44
+}
+
+test "a multiple that no Int can hold isn't taken" {
+  low = Int.min_value()
+  high = Int.max_value()
+  expect nearest_multiple(high - 1, range(high - 2, high), 10) is none
+  expect nearest_multiple(low + 1, range(low, low + 2), 10) is none
+  expect nearest_multiple(low + 1, range(low, low + 2), high) == -high
+  expect nearest_multiple(-1, range(low, high), high) == 0
+}
