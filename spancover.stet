@@ -18,8 +18,8 @@ import ./solver/obstacles { find_obstacles, gaps_among }
 import ./solver/problem { Problem }
 import ./solver/search { best_chain }
 
-// A position, a cost or an overlap. It can be any Int, and JavaScript gets it as a bigint if it's
-// too large for a number.
+// A position, a cost, an overlap or a step. It can be any Int, and JavaScript gets it as a bigint
+// if it's too large for a number.
 //
 // The `where` is always true, but Stet crashes on a bare WideInt argument when it builds for
 // Python, Rust, Swift or Kotlin.
@@ -74,7 +74,7 @@ pub data Salvaged {
 pub data Pick { span: Size, portion: Range }
 
 // The span `to` takes over from the span `from` at `at`. That's the middle, rounded down, of
-// `shared`, which is all that the two have in common.
+// `shared`, which is all that the two have in common, unless a step moves it to a multiple.
 pub data Handover { from: Size, to: Size, at: Whole, shared: Range }
 
 // Something that's enough by itself to prevent a cover.
@@ -104,6 +104,7 @@ pub type InvalidInput =
   | negative_overlap
   | backward_span(Size)
   | negative_cost(Size)
+  | non_positive_step
 
 InvalidInput is Shown {
   fn text(self) -> Text {
@@ -112,6 +113,7 @@ InvalidInput is Shown {
       :negative_overlap => "the required overlap is negative"
       :backward_span(index) => "span {index} ends before it starts"
       :negative_cost(index) => "span {index} has a negative cost"
+      :non_positive_step => "the step isn't positive"
     }
   }
 }
@@ -119,12 +121,21 @@ InvalidInput is Shown {
 // Covers `target` with the best choice of `spans` in which each overlaps the next by at least
 // `overlap`. The spans may come in any order, and may extend past the target. An empty target is
 // covered by no spans. It takes O(n log n) time for n spans, however long the target is.
-export fn solve(spans: [Span], target: Range, overlap: Whole, goal: Goal = :cheapest) -> Outcome
-    fails InvalidInput {
+//
+// `step` moves each handover from the middle of what its spans share to the nearest multiple there,
+// and plays no part in choosing. A handover stays in the middle if they share no multiple, or if
+// another handover is nearer to the same one.
+export fn solve(
+  spans: [Span],
+  target: Range,
+  overlap: Whole,
+  goal: Goal = :cheapest,
+  step: Whole = 1,
+) -> Outcome fails InvalidInput {
   claim never panics
   claim terminates
-  claim succeeds == rules.is_valid_input(spans, target, overlap)
-  claim if fails InvalidInput(refusal) { rules.is_fault_of(refusal, spans, target, overlap) }
+  claim succeeds == (rules.is_valid_input(spans, target, overlap) and step >= 1)
+  claim if fails InvalidInput(refusal) { rules.is_fault_of(refusal, spans, target, overlap, step) }
   claim if succeeds {
     (result is :covered(_)) == rules.is_bridged(spans, target, overlap)
   }
@@ -173,6 +184,7 @@ export fn solve(spans: [Span], target: Range, overlap: Whole, goal: Goal = :chea
     }
   }
 
+  if step < 1 { fail :non_positive_step }
   problem = Problem(spans, target, overlap)
   obstacles = find_obstacles(problem)
   if not obstacles.is_empty() {
@@ -184,7 +196,8 @@ export fn solve(spans: [Span], target: Range, overlap: Whole, goal: Goal = :chea
     return :blocked(obstacles)
   }
 
-  Salvaged { picks, handovers, cost, irreplaceable, .. } = best_salvage(problem, obstacles, goal)
+  Salvaged { picks, handovers, cost, irreplaceable, .. } =
+    best_salvage(problem, obstacles, goal, step)
   proof salvage_is_a_cover(picks, spans, target, overlap)
   prove every other: List<Pick> {
     if rules.is_cover(other, spans, target, overlap) {
@@ -199,13 +212,19 @@ export fn solve(spans: [Span], target: Range, overlap: Whole, goal: Goal = :chea
 
 // Like `solve`, but it's never blocked. It keeps all that `spans` have of `target`, whatever that
 // costs, with as few cuts as possible. `goal` decides among the salvages with that many. If there's
-// a cover, it picks the one that `solve` does. It takes O(n log n) time for n spans.
-export fn salvage(spans: [Span], target: Range, overlap: Whole, goal: Goal = :cheapest) -> Salvaged
-    fails InvalidInput {
+// a cover, it picks the one that `solve` does. `step` moves cuts just as it does handovers. It
+// takes O(n log n) time for n spans.
+export fn salvage(
+  spans: [Span],
+  target: Range,
+  overlap: Whole,
+  goal: Goal = :cheapest,
+  step: Whole = 1,
+) -> Salvaged fails InvalidInput {
   claim never panics
   claim terminates
-  claim succeeds == rules.is_valid_input(spans, target, overlap)
-  claim if fails InvalidInput(refusal) { rules.is_fault_of(refusal, spans, target, overlap) }
+  claim succeeds == (rules.is_valid_input(spans, target, overlap) and step >= 1)
+  claim if fails InvalidInput(refusal) { rules.is_fault_of(refusal, spans, target, overlap, step) }
   claim if succeeds { rules.is_best_salvage(result, spans, target, overlap, goal) }
   claim if succeeds { rules.are_the_gaps(result.gaps, spans, target) }
   claim if succeeds { rules.is_increasing(result.irreplaceable) }
@@ -217,19 +236,20 @@ export fn salvage(spans: [Span], target: Range, overlap: Whole, goal: Goal = :ch
     }
   }
 
+  if step < 1 { fail :non_positive_step }
   problem = Problem(spans, target, overlap)
-  salvaged = best_salvage(problem, find_obstacles(problem), goal)
+  salvaged = best_salvage(problem, find_obstacles(problem), goal, step)
   proof salvage_loses_nothing(salvaged.picks, spans, target)
   salvaged
 }
 
 // A cover is a salvage with no obstacles. Both calls come here, so they break ties the same way.
-fn best_salvage(problem: Problem, obstacles: [Obstacle], goal: Goal) -> Salvaged {
+fn best_salvage(problem: Problem, obstacles: [Obstacle], goal: Goal, step: Int) -> Salvaged {
   spec spans = problem.spans
   spec target = problem.target
   spec overlap = problem.overlap
 
-  proved require rules.are_the_obstacles(obstacles, spans, target, overlap)
+  proved require rules.are_the_obstacles(obstacles, spans, target, overlap) and step >= 1
   claim rules.is_best_salvage(result, spans, target, overlap, goal)
   claim rules.are_the_gaps(result.gaps, spans, target)
   claim rules.is_increasing(result.irreplaceable)
@@ -240,7 +260,7 @@ fn best_salvage(problem: Problem, obstacles: [Obstacle], goal: Goal) -> Salvaged
   }
 
   chain = best_chain(problem, goal)
-  Layout { picks, handovers, cuts } = lay_out(chain, problem, 1)
+  Layout { picks, handovers, cuts } = lay_out(chain, problem, step)
   gaps = gaps_among(obstacles)
   irreplaceable = find_irreplaceable(problem, find_cores(obstacles, problem.target))
   Salvaged { picks, handovers, cuts, gaps, cost: total_cost(chain), irreplaceable }

@@ -105,4 +105,5 @@ test "a refusal says what's wrong" {
   expect "{InvalidInput.negative_overlap}" == "the required overlap is negative"
   expect "{InvalidInput.backward_span(3)}" == "span 3 ends before it starts"
   expect "{InvalidInput.negative_cost(4)}" == "span 4 has a negative cost"
+  expect "{InvalidInput.non_positive_step}" == "the step isn't positive"
 }

@@ -1,4 +1,5 @@
-// The caller's input, checked and ready for the sweeps.
+// The caller's input, checked and ready for the sweeps. The step isn't here, since it plays no part
+// in choosing.
 import ../rules { is_fault_of, is_valid_input }
 import ../spancover { InvalidInput, Range, Span }
 import ./pieces { Piece, are_pieces_of, is_in_order, pieces_in }
@@ -14,7 +15,10 @@ pub type Problem {
 
 pub fn Problem.new(spans: [Span], target: Range, overlap: Int) -> Problem fails InvalidInput {
   claim succeeds == is_valid_input(spans, target, overlap)
-  claim if fails InvalidInput(refusal) { is_fault_of(refusal, spans, target, overlap) }
+  claim if fails InvalidInput(refusal) {
+    every step: Int { is_fault_of(refusal, spans, target, overlap, step) }
+  }
+
   claim if succeeds {
     result.spans == spans and result.target == target and result.overlap == overlap
   }

@@ -8,7 +8,7 @@ typedef spancover_OutcomeOrInvalidInput Answer;
 
 // Solves for the target 0..100, with an overlap of 5.
 static Answer solve(const spancover_Span spans[3], spancover_Goal goal) {
-  return spancover_solve((spancover_SpanSlice){spans, 3}, &(spancover_Range){0, 100}, 5, goal);
+  return spancover_solve((spancover_SpanSlice){spans, 3}, &(spancover_Range){0, 100}, 5, goal, 1);
 }
 
 static spancover_Cover cover_of(Answer answer) {
@@ -71,7 +71,7 @@ static void a_refusal_names_its_span(void) {
 
 static spancover_Salvaged salvage(const spancover_Span spans[4], spancover_Goal goal) {
   spancover_SalvagedOrInvalidInput answer =
-      spancover_salvage((spancover_SpanSlice){spans, 4}, &(spancover_Range){0, 100}, 10, goal);
+      spancover_salvage((spancover_SpanSlice){spans, 4}, &(spancover_Range){0, 100}, 10, goal, 1);
   assert(answer.kind == spancover_SalvagedOrInvalidInput_ok);
   return answer.ok;
 }

@@ -15,7 +15,7 @@ fn range(start: i64, end: i64) -> Range {
 }
 
 fn cover_of(spans: &[Span], target: Range, overlap: i64, goal: Goal) -> Cover {
-    match solve(spans, &target, overlap, goal) {
+    match solve(spans, &target, overlap, goal, 1) {
         Ok(Outcome::Covered(cover)) => cover,
         other => panic!("expected a cover, and got {other:?}"),
     }
@@ -55,12 +55,13 @@ fn both_kinds_of_obstacle_arrive() {
         Obstacle::ShortHandover(ShortHandover { from: 2, to: 1, shared: range(28, 30) }),
         Obstacle::Gap(range(60, 80)),
     ];
-    assert_eq!(solve(&spans, &EVENT, 5, Goal::Cheapest).unwrap(), Outcome::Blocked(obstacles));
+    assert_eq!(solve(&spans, &EVENT, 5, Goal::Cheapest, 1).unwrap(), Outcome::Blocked(obstacles));
 }
 
 #[test]
 fn a_refusal_names_its_span() {
-    let error = solve(&[span(0, 100, 1), span(8, 9, -1)], &EVENT, 5, Goal::Cheapest).unwrap_err();
+    let spans = [span(0, 100, 1), span(8, 9, -1)];
+    let error = solve(&spans, &EVENT, 5, Goal::Cheapest, 1).unwrap_err();
     assert!(matches!(error, stet::Error::Failed(InvalidInput::NegativeCost(1))));
     assert_eq!(error.to_string(), "span 1 has a negative cost");
 }
@@ -80,9 +81,9 @@ fn each_goal_gets_its_own_salvage() {
         cost: 6,
         irreplaceable: vec![0],
     };
-    assert_eq!(salvage(&spans, &EVENT, 10, Goal::Cheapest).unwrap(), cheapest);
-    assert_eq!(salvage(&spans, &EVENT, 10, Goal::Fewest).unwrap().cost, 10);
+    assert_eq!(salvage(&spans, &EVENT, 10, Goal::Cheapest, 1).unwrap(), cheapest);
+    assert_eq!(salvage(&spans, &EVENT, 10, Goal::Fewest, 1).unwrap().cost, 10);
 
-    let error = salvage(&spans, &EVENT, -1, Goal::Cheapest).unwrap_err();
+    let error = salvage(&spans, &EVENT, -1, Goal::Cheapest, 1).unwrap_err();
     assert!(matches!(error, stet::Error::Failed(InvalidInput::NegativeOverlap)));
 }

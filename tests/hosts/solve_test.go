@@ -21,7 +21,7 @@ func expectEqual[T any](t *testing.T, got, want T) {
 
 func coverOf(t *testing.T, spans []Span, target Range, overlap Int, goal Goal) Cover {
 	t.Helper()
-	outcome, err := Solve(spans, target, overlap, goal)
+	outcome, err := Solve(spans, target, overlap, goal, 1)
 	covered, ok := outcome.(OutcomeCovered)
 	if !ok {
 		t.Fatalf("expected a cover, and got %+v, %v", outcome, err)
@@ -49,7 +49,7 @@ func TestTheLargestNumbersAreExact(t *testing.T) {
 }
 
 func TestBothKindsOfObstacleArrive(t *testing.T) {
-	outcome, err := Solve([]Span{{80, 100, 1}, {28, 60, 1}, {0, 30, 1}}, event, 5, GoalCheapest)
+	outcome, err := Solve([]Span{{80, 100, 1}, {28, 60, 1}, {0, 30, 1}}, event, 5, GoalCheapest, 1)
 	expectEqual(t, err, nil)
 	expectEqual[Outcome](t, outcome, OutcomeBlocked{[]Obstacle{
 		ObstacleShortHandover{ShortHandover{From: 2, To: 1, Shared: Range{28, 30}}},
@@ -58,7 +58,7 @@ func TestBothKindsOfObstacleArrive(t *testing.T) {
 }
 
 func TestARefusalNamesItsSpan(t *testing.T) {
-	_, err := Solve([]Span{{0, 100, 1}, {8, 9, -1}}, event, 5, GoalCheapest)
+	_, err := Solve([]Span{{0, 100, 1}, {8, 9, -1}}, event, 5, GoalCheapest, 1)
 	var refusal InvalidInputNegativeCost
 	if !errors.As(err, &refusal) {
 		t.Fatalf("expected a refusal, and got %v", err)
@@ -69,7 +69,7 @@ func TestARefusalNamesItsSpan(t *testing.T) {
 
 func TestEachGoalGetsItsOwnSalvage(t *testing.T) {
 	spans := []Span{{0, 45, 1}, {40, 90, 9}, {30, 49, 2}, {46, 90, 3}}
-	cheapest, err := Salvage(spans, event, 10, GoalCheapest)
+	cheapest, err := Salvage(spans, event, 10, GoalCheapest, 1)
 	expectEqual(t, err, nil)
 	expectEqual(t, cheapest, Salvaged{
 		Picks:         []Pick{{0, Range{0, 37}}, {2, Range{37, 47}}, {3, Range{47, 90}}},
@@ -80,9 +80,9 @@ func TestEachGoalGetsItsOwnSalvage(t *testing.T) {
 		Irreplaceable: []Int{0},
 	})
 
-	fewest, _ := Salvage(spans, event, 10, GoalFewest)
+	fewest, _ := Salvage(spans, event, 10, GoalFewest, 1)
 	expectEqual(t, fewest.Cost, I128FromInt(10))
 
-	_, err = Salvage(spans, event, -1, GoalCheapest)
+	_, err = Salvage(spans, event, -1, GoalCheapest, 1)
 	expectEqual(t, err.Error(), "the required overlap is negative")
 }

@@ -1,0 +1,140 @@
+import spancover {
+  Cover, Goal, Handover, Pick, Range, Salvaged, ShortHandover, Span, salvage, solve,
+}
+
+const event = Range { start: 0, end: 100 }
+
+const offers: List<Span> = [span(0, 60, 5), span(50, 100, 4), span(58, 100, 1), span(20, 100, 9)]
+
+fn span(start: Int, end: Int, cost: Int = 1) -> Span { Span { start, end, cost } }
+
+fn range(start: Int, end: Int) -> Range { Range { start, end } }
+
+fn pick(span: Size, start: Int, end: Int) -> Pick { Pick { span, portion: range(start, end) } }
+
+fn join(from: Size, to: Size, at: Int, shared: Range) -> Handover {
+  Handover { from, to, at, shared }
+}
+
+// Returns the cover, which both calls have to give.
+fn cover_of(
+  spans: [Span],
+  target: Range,
+  overlap: Int,
+  step: Int,
+  goal: Goal = :cheapest,
+) -> Cover {
+  :covered(cover) = solve(spans, target, overlap, goal, step) else panic("expected a cover")
+  Cover { picks, handovers, cost, irreplaceable } = cover
+  expect salvage(spans, target, overlap, goal, step)
+    == Salvaged { picks, handovers, cuts: [], gaps: [], cost, irreplaceable }
+  cover
+}
+
+test "a handover moves to the nearest multiple, with the portions on both sides" {
+  (step, at) = each((4, 56), (9, 54), (1, 55))
+  expect cover_of(offers, event, 5, step) == Cover {
+    picks: [pick(0, 0, at), pick(1, at, 100)],
+    handovers: [join(0, 1, at, range(50, 60))],
+    cost: 9,
+    irreplaceable: [0],
+  }
+}
+
+test "the step is 1 unless it's given" {
+  expect solve(offers, event, 5) == :covered(cover_of(offers, event, 5, 1))
+  expect salvage(offers, event, 5) == salvage(offers, event, 5, step: 1)
+}
+
+test "of two multiples that are equally near, the earlier is taken" {
+  cover = cover_of([span(0, 61), span(30, 100)], event, 10, 10)
+  expect cover.picks == [pick(0, 0, 40), pick(1, 40, 100)]
+  expect cover.handovers == [join(0, 1, 40, range(30, 61))]
+}
+
+test "the goal still chooses the spans" {
+  spans = [
+    span(-10, 70, 120),
+    span(62, 110, 30),
+    span(104, 150, 35),
+    span(55, 152, 200),
+    span(140, 185, 90),
+  ]
+
+  cheapest = cover_of(spans, range(0, 180), 5, 5)
+  expect cheapest.picks == [pick(0, 0, 65), pick(1, 65, 105), pick(2, 105, 145), pick(4, 145, 180)]
+  expect cheapest.cost == 275 and cheapest.irreplaceable == [0, 4]
+
+  fewest = cover_of(spans, range(0, 180), 5, 5, :fewest)
+  expect fewest.picks == [pick(0, 0, 60), pick(3, 60, 145), pick(4, 145, 180)]
+  expect fewest.cost == 410 and fewest.irreplaceable == [0, 4]
+}
+
+test "a cut moves too, and a gap's edges don't" {
+  spans = [span(3, 40), span(38, 70), span(25, 70, 50), span(64, 93)]
+  expect salvage(spans, event, 10, step: 4) == Salvaged {
+    picks: [pick(0, 3, 32), pick(2, 32, 68), pick(3, 68, 93)],
+    handovers: [join(0, 2, 32, range(25, 40))],
+    cuts: [join(2, 3, 68, range(64, 70))],
+    gaps: [range(0, 3), range(93, 100)],
+    cost: 52,
+    irreplaceable: [0, 2, 3],
+  }
+}
+
+test "multiples are counted from 0, and not from the target's start" {
+  cover = cover_of([span(-110, -40, 2), span(-62, 0, 3)], range(-103, -3), 5, 8)
+  expect cover.picks == [pick(0, -103, -48), pick(1, -48, -3)]
+  expect cover.handovers == [join(0, 1, -48, range(-62, -40))]
+}
+
+test "positions can be nanoseconds since 1970" {
+  base = 1_700_000_000_000_000_000
+  target = range(base, base + 10_000_000_000)
+  spans = [span(base, base + 6_000_000_000), span(base + 4_030_000_000, target.end)]
+  expect cover_of(spans, target, 1_000_000_000, 1).handovers[0].at == base + 5_015_000_000
+  expect cover_of(spans, target, 1_000_000_000, 40_000_000).handovers[0].at == base + 5_000_000_000
+}
+
+test "a blocked answer is as it is with no step" {
+  spans = [span(0, 45), span(41, 90)]
+  expect solve(spans, event, 10, step: 4) == solve(spans, event, 10)
+  expect solve(spans, event, 10, step: 4) == :blocked([
+    :short_handover(ShortHandover { from: 0, to: 1, shared: range(41, 45) }),
+    :gap(range(90, 100)),
+  ])
+}
+
+test "a step below 1 is refused, even for an empty target" {
+  step = each(0, -4, Int.min_value())
+  expect solve(offers, event, 5, step: step) fails :non_positive_step
+  expect salvage(offers, event, 5, step: step) fails :non_positive_step
+  expect solve([], range(7, 7), 5, step: step) fails :non_positive_step
+  expect salvage([], range(7, 7), 5, step: step) fails :non_positive_step
+}
+
+test "a step below 1 is refused before any other fault" {
+  expect solve([span(9, 8)], range(1, 0), -1, step: 0) fails :non_positive_step
+  expect salvage([span(9, 8)], range(1, 0), -1, step: 0) fails :non_positive_step
+}
+
+test "a step never gives a span a position that it doesn't have" {
+  expect cover_of([span(0, 47), span(43, 100)], event, 4, 10).picks
+    == [pick(0, 0, 45), pick(1, 45, 100)]
+}
+
+test "a step never leaves a pick with no portion" {
+  expect cover_of([span(0, 54), span(44, 55), span(45, 100)], event, 10, 5).picks
+    == [pick(0, 0, 49), pick(1, 49, 50), pick(2, 50, 100)]
+}
+
+test "the largest positions and steps don't overflow" {
+  low = Int.min_value()
+  high = Int.max_value()
+  spans = [span(low, low + 9), span(low + 1, 9), span(-1, high - 1), span(high - 9, high)]
+  expect cover_of(spans, range(low, high), 2, high).handovers.map(handover => handover.at)
+    == [-high, 0, high - 5]
+
+  wide = [span(low, high - 1), span(low + 1, high)]
+  expect cover_of(wide, range(low, high), high, high).picks == [pick(0, low, 0), pick(1, 0, high)]
+}
