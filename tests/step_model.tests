@@ -1,0 +1,138 @@
+// Compares both calls with a slow model of the step. The model starts from the answer with no step,
+// which the other two models check, and moves each join by looking at one position at a time.
+import random
+import spancover { Cover, Goal, Handover, Range, Salvaged, Span, salvage, solve }
+
+data Puzzle { spans: List<Span>, target: Range, overlap: Int, step: Int }
+
+// The multiples from `low` to `high`, nearest to `at` first. Of two that tie, the earlier is first.
+fn multiples_near(at: Int, low: Int, high: Int, step: Int) -> List<Int> {
+  List
+    .filled_by(high - low + 1, i => low + i)
+    .filter(position => position % step == 0)
+    .sorted_by(position => ((position - at).abs(), position))
+}
+
+// Where the ticket sends a join, whatever its spans have and wherever the others go.
+fn rounded(join: Handover, step: Int) -> Int {
+  multiples_near(join.at, join.at - step, join.at + step, step)[0]
+}
+
+fn wanted_by(join: Handover, step: Int) -> Int? {
+  multiples_near(join.at, join.shared.start, join.shared.end, step).first()
+}
+
+// Where NOTES.md sends it, which allows for both.
+fn settled(join: Handover, joins: [Handover], step: Int) -> Int {
+  multiple = wanted_by(join, step) else return join.at
+  rivals = joins.filter(other => wanted_by(other, step) == multiple)
+  nearest = rivals.min_by(other => ((other.at - multiple).abs(), -other.at))
+  if nearest == join { multiple } else { join.at }
+}
+
+fn joins_in(answer: Salvaged) -> List<Handover> { answer.handovers + answer.cuts }
+
+fn with_joins_moved(answer: Salvaged, position_of: fn(Handover) -> Int) -> Salvaged {
+  var moved = copy answer
+  for edit join in moved.handovers { join.at = position_of(join) }
+  for edit join in moved.cuts { join.at = position_of(join) }
+  for join in joins_in(moved) {
+    for edit pick in moved.picks {
+      if pick.span == join.from { pick.portion.end = join.at }
+      if pick.span == join.to { pick.portion.start = join.at }
+    }
+  }
+
+  moved
+}
+
+fn Puzzle.has_sound_portions(self, answer: Salvaged) -> Bool {
+  answer.picks.all(pick => {
+    @spans[pick.span].start <= pick.portion.start < pick.portion.end <= @spans[pick.span].end
+  })
+}
+
+fn Puzzle.check(self, goal: Goal) {
+  plain = salvage(@spans, @target, @overlap, goal)
+  answer = salvage(@spans, @target, @overlap, goal, @step)
+  expect answer == with_joins_moved(plain, join => settled(join, joins_in(plain), @step))
+  expect @has_sound_portions(answer)
+
+  // The ticket's rule gives way only where it would spoil a portion.
+  by_ticket = with_joins_moved(plain, join => rounded(join, @step))
+  if @has_sound_portions(by_ticket) { expect answer == by_ticket }
+
+  Salvaged { picks, handovers, cost, irreplaceable, .. } = answer
+  expect solve(@spans, @target, @overlap, goal, @step)
+    == match solve(@spans, @target, @overlap, goal) {
+      :covered(_) => :covered(Cover { picks, handovers, cost, irreplaceable })
+      :blocked(obstacles) => :blocked(obstacles)
+    }
+}
+
+test "it agrees with the model on every chain of three in a small world" {
+  step = each(1..=7)
+  for first_end in -5..=5 {
+    for start in -6..=first_end {
+      for end in first_end + 1..=6 {
+        for last_start in start + 1..=end {
+          spans = [
+            Span { start: -7, end: first_end, cost: 1 },
+            Span { start, end, cost: 1 },
+            Span { start: last_start, end: 7, cost: 1 },
+          ]
+
+          // With this overlap, the middle span is needed for two handovers that may cross.
+          overlap = min(first_end - start, end - last_start)
+          Puzzle { spans, target: Range { start: -7, end: 7 }, overlap, step }.check(:cheapest)
+        }
+      }
+    }
+  }
+}
+
+// The spans are a little longer than the overlap, so that the joins crowd together.
+fn random_puzzle(edit rng: random.Rng) -> Puzzle {
+  overlap = rng.below(9)
+
+  var spans = List<Span>()
+  for i in 0..rng.below(20) {
+    start = 2 * i - 15 - rng.below(4)
+    spans.push(Span { start, end: start + overlap + rng.below(6), cost: rng.below(5) })
+  }
+
+  rng.shuffle(edit spans)
+  target = Range { start: -15, end: 2 * spans.size - 15 }
+  Puzzle { spans, target, overlap, step: 1 + rng.below(12) }
+}
+
+test "it agrees with the model on longer chains" (seed: u32, goal: Goal) {
+  var rng = random.new(seed)
+  for _ in 0..10 { random_puzzle(edit rng).check(goal) }
+}
+
+test "the random puzzles include each way in which a join can miss its nearest multiple" {
+  var rng = random.new(1), unshared = 0, later_ties = 0, outranked = 0
+  for _ in 0..1000 {
+    Puzzle { spans, target, overlap, step } = random_puzzle(edit rng)
+    joins = joins_in(salvage(spans, target, overlap))
+    for join in joins {
+      if wanted_by(join, step) is some(multiple) {
+        if multiple != rounded(join, step) { later_ties += 1 }
+        if multiple != settled(join, joins, step) { outranked += 1 }
+      } else {
+        unshared += 1
+      }
+    }
+  }
+
+  expect unshared >= 20 and later_ties >= 20 and outranked >= 20
+}
+
+test "recordings on whole frames are joined on whole frames" (seed: u32, goal: Goal) {
+  var rng = random.new(seed)
+  Puzzle { spans, target, overlap, .. } = random_puzzle(edit rng)
+  filmed = spans.map(span => Span { ..span, start: 40 * span.start, end: 40 * span.end })
+  event = Range { start: 40 * target.start + rng.below(40), end: 40 * target.end + 40 }
+  expect joins_in(salvage(filmed, event, 40 * overlap, goal, 40)).all(join => join.at % 40 == 0)
+}
