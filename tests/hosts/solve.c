@@ -92,10 +92,32 @@ static void each_goal_gets_its_own_salvage(void) {
   spancover_drop_Salvaged(&fewest);
 }
 
+static void both_calls_take_a_step(void) {
+  const int64_t unit = INT64_C(1) << 56;
+  spancover_Span spans[] = {{0, 60 * unit, 5}, {50 * unit, 100 * unit, 4}};
+  spancover_SpanSlice slice = {spans, 2};
+  spancover_Range target = {0, 100 * unit};
+  spancover_Goal goal = spancover_Goal_cheapest;
+
+  spancover_Cover cover = cover_of(spancover_solve(slice, &target, 5, goal, 4 * unit));
+  assert(cover.handovers.data[0].at == 56 * unit);
+  spancover_drop_Cover(&cover);
+
+  spancover_SalvagedOrInvalidInput answer = spancover_salvage(slice, &target, 5, goal, 9 * unit);
+  assert(answer.kind == spancover_SalvagedOrInvalidInput_ok);
+  assert(answer.ok.handovers.data[0].at == 54 * unit);
+  spancover_drop_Salvaged(&answer.ok);
+
+  Answer refused = spancover_solve(slice, &target, 5, goal, 0);
+  assert(refused.kind == spancover_OutcomeOrInvalidInput_failed);
+  assert(refused.failed.kind == spancover_InvalidInput_non_positive_step);
+}
+
 int main(void) {
   each_goal_gets_its_own_cover();
   a_cost_past_64_bits_is_exact();
   both_kinds_of_obstacle_arrive();
   a_refusal_names_its_span();
   each_goal_gets_its_own_salvage();
+  both_calls_take_a_step();
 }

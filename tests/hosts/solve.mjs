@@ -143,3 +143,40 @@ test("a salvage is exact anywhere in 64 bits", () => {
 test("a salvage is refused in the same way", () => {
   assert.throws(() => salvage([span(8, 9, -1)], event, 0), { tag: "negative_cost", value: 0 });
 });
+
+test("both calls take a step, after the goal", () => {
+  assert.equal(solve(spans, event, 5, "cheapest", 4).value.handovers[0].at, 56);
+  assert.equal(salvage(spans, event, 5, "cheapest", 9).handovers[0].at, 54);
+  for (const call of [solve, salvage]) {
+    assert.throws(() => call([], range(7, 7), 5, "cheapest", 0), {
+      tag: "non_positive_step",
+      message: "the step isn't positive",
+    });
+  }
+});
+
+test("a step is exact anywhere in 64 bits", () => {
+  for (const step of [2n, 3n, 4n, 7n, 12n]) {
+    const answer = salvage(scraps, event, 10, "cheapest", step);
+    for (const near of [-(2n ** 63n), -(2n ** 53n) - 47n, 2n ** 53n - 47n, 2n ** 63n - 101n]) {
+      const distance = near / step * step;
+      assert.deepEqual(
+        salvage(moved(scraps, distance), moved(event, distance), 10, "cheapest", step),
+        moved(answer, distance),
+      );
+    }
+  }
+});
+
+test("a step can be as large as a position", () => {
+  for (const step of [2n ** 53n + 1n, 2n ** 62n + 1n, 2n ** 63n - 1n]) {
+    const recordings = [span(-step - 1n, -step + 9n), span(-step, 9), span(-1, 100)];
+    const target = range(-step - 1n, 100);
+    for (const answer of [
+      solve(recordings, target, 2, "cheapest", step).value,
+      salvage(recordings, target, 2, "cheapest", step),
+    ]) {
+      assert.deepEqual(answer.handovers.map((handover) => handover.at), [-step, 0]);
+    }
+  }
+});

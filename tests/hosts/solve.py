@@ -99,4 +99,23 @@ class Salvage(unittest.TestCase):
             salvage(SPANS + [Span(8, 9, -1)], EVENT, 0)
 
 
+class Step(unittest.TestCase):
+    def test_both_calls_take_a_step(self):
+        match solve(SPANS, EVENT, 5, step=4):
+            case Outcome.covered(cover):
+                self.assertEqual(cover.handovers, [Handover(1, 0, 56, Range(50, 60))])
+            case other:
+                self.fail(other)
+        self.assertEqual(salvage(SPANS, EVENT, 5, step=9).handovers[0].at, 54)
+
+    def test_a_step_can_be_as_large_as_a_position(self):
+        spans = [Span(LOW, LOW + 9, 1), Span(LOW + 1, HIGH, 1)]
+        self.assertEqual(salvage(spans, Range(LOW, HIGH), 2, step=HIGH).handovers[0].at, -HIGH)
+
+    def test_a_step_below_1_is_refused(self):
+        for call in solve, salvage:
+            with self.assertRaisesRegex(InvalidInput, "the step isn't positive"):
+                call([], Range(7, 7), 5, step=0)
+
+
 unittest.main()

@@ -87,3 +87,18 @@ fn each_goal_gets_its_own_salvage() {
     let error = salvage(&spans, &EVENT, -1, Goal::Cheapest, 1).unwrap_err();
     assert!(matches!(error, stet::Error::Failed(InvalidInput::NegativeOverlap)));
 }
+
+#[test]
+fn both_calls_take_a_step() {
+    let unit = 1 << 56;
+    let spans = [span(0, 60 * unit, 5), span(50 * unit, 100 * unit, 4)];
+    let target = range(0, 100 * unit);
+    let outcome = solve(&spans, &target, 5, Goal::Cheapest, 4 * unit).unwrap();
+    assert!(matches!(outcome, Outcome::Covered(cover) if cover.handovers[0].at == 56 * unit));
+
+    let salvaged = salvage(&spans, &target, 5, Goal::Cheapest, 9 * unit).unwrap();
+    assert_eq!(salvaged.handovers[0].at, 54 * unit);
+
+    let error = solve(&spans, &target, 5, Goal::Cheapest, 0).unwrap_err();
+    assert!(matches!(error, stet::Error::Failed(InvalidInput::NonPositiveStep)));
+}

@@ -86,3 +86,19 @@ func TestEachGoalGetsItsOwnSalvage(t *testing.T) {
 	_, err = Salvage(spans, event, -1, GoalCheapest, 1)
 	expectEqual(t, err.Error(), "the required overlap is negative")
 }
+
+func TestBothCallsTakeAStep(t *testing.T) {
+	const unit = 1 << 56
+	spans := []Span{{0, 60 * unit, 5}, {50 * unit, 100 * unit, 4}}
+	target := Range{0, 100 * unit}
+	outcome, err := Solve(spans, target, 5, GoalCheapest, 4*unit)
+	expectEqual(t, err, nil)
+	expectEqual(t, outcome.(OutcomeCovered).Value.Handovers[0].At, 56*unit)
+
+	salvaged, err := Salvage(spans, target, 5, GoalCheapest, 9*unit)
+	expectEqual(t, err, nil)
+	expectEqual(t, salvaged.Handovers[0].At, 54*unit)
+
+	_, err = Solve(spans, target, 5, GoalCheapest, 0)
+	expectEqual(t, err.Error(), "the step isn't positive")
+}
