@@ -13,20 +13,32 @@ fn shuffled(span_at: fn(Int) -> Span) -> List<Span> {
   spans
 }
 
-fn check(shape: Str, overlap: Int, span_at: fn(Int) -> Span, is_right: fn(Outcome) -> Bool) {
+fn check(
+  shape: Str,
+  overlap: Int,
+  span_at: fn(Int) -> Span,
+  is_right: fn(Outcome) -> Bool,
+  step: Int = 1,
+) {
   spans = shuffled(span_at)
   started = Clock.monotonic()
-  outcome = spancover.solve(spans, target, overlap)
+  outcome = spancover.solve(spans, target, overlap, step: step)
   Console.print("{shape}: {(Clock.monotonic() - started).ms()} ms")
   if not is_right(outcome) { fail WrongAnswer { shape } }
 }
 
 data Totals { picks: Int, cuts: Int, gaps: Int, cost: i128, irreplaceable: Int }
 
-fn check_salvage(shape: Str, overlap: Int, span_at: fn(Int) -> Span, expected: Totals) {
+fn check_salvage(
+  shape: Str,
+  overlap: Int,
+  span_at: fn(Int) -> Span,
+  expected: Totals,
+  step: Int = 1,
+) {
   spans = shuffled(span_at)
   started = Clock.monotonic()
-  answer = spancover.salvage(spans, target, overlap)
+  answer = spancover.salvage(spans, target, overlap, step: step)
   Console.print("salvage, {shape}: {(Clock.monotonic() - started).ms()} ms")
 
   totals = Totals {
@@ -37,7 +49,8 @@ fn check_salvage(shape: Str, overlap: Int, span_at: fn(Int) -> Span, expected: T
     irreplaceable: answer.irreplaceable.size,
   }
 
-  if totals != expected { fail WrongAnswer { shape } }
+  is_on_step = answer.cuts.all(cut => cut.at % step == 0)
+  if totals != expected or not is_on_step { fail WrongAnswer { shape } }
 }
 
 // Each of these shares 2 with the next.
@@ -89,8 +102,14 @@ fn main() {
     cover.cost == count and cover.picks.size == 1 and cover.irreplaceable.size == 1
   })
 
+  check("a step moves every handover", 2, link, outcome => {
+    :covered(cover) = outcome else return false
+    cover.picks.size == count and cover.handovers.all(handover => handover.at % 4 == 0)
+  }, step: 4)
+
   all_needed = Totals { picks: count, cuts: 0, gaps: 0, cost: 3 * count, irreplaceable: count }
   check_salvage("every join is a cut", 3, link, Totals { ..all_needed, cuts: count - 1 })
+  check_salvage("a step moves every cut", 3, link, Totals { ..all_needed, cuts: count - 1 }, 4)
   check_salvage("a gap follows every span", 3, island, Totals { ..all_needed, gaps: count })
 
   shingles = Totals { picks: 1000, cuts: 999, gaps: 0, cost: 3000, irreplaceable: 1000 }
