@@ -44,8 +44,9 @@ pub fn solve_and_salvage(
   target: Range,
   overlap: Int,
   goal: Goal,
+  step: Int,
 ) -> (Outcome, Salvaged) {
-  claim succeeds == is_valid_input(spans, target, overlap)
+  claim succeeds == (is_valid_input(spans, target, overlap) and step >= 1)
   claim if succeeds and result.0 is :covered(cover) {
     result.1 == Salvaged {
       picks: cover.picks,
@@ -57,7 +58,7 @@ pub fn solve_and_salvage(
     }
   }
 
-  (solve(spans, target, overlap, goal), salvage(spans, target, overlap, goal))
+  (solve(spans, target, overlap, goal, step), salvage(spans, target, overlap, goal, step))
 }
 
 // Someone who's blocked finds more spans, and tries again.

@@ -57,7 +57,6 @@ pub spec fn are_handovers_of(handovers: [Handover], picks: [Pick], spans: [Span]
       and handover.at == picks[i].portion.end
       and max(handover.from, handover.to) < spans.size
       and handover.shared == shared_by(spans[handover.from], spans[handover.to])
-      and handover.at == handover.shared.start + length(handover.shared) / 2
   }
 }
 
@@ -289,8 +288,71 @@ pub spec fn cuts_of(picks: [Pick], spans: [Span], overlap: Int) -> [Handover] {
   joins_of(picks, spans).filter(join => length(join.shared) < overlap)
 }
 
-pub spec fn is_midway(join: Handover) -> Bool {
-  join.at == join.shared.start + length(join.shared) / 2
+pub spec fn middle_of(shared: Range) -> Int { shared.start + length(shared) / 2 }
+
+pub spec fn is_multiple(at: Int, step: Int) -> Bool { step >= 1 and at.floor_mod(step) == 0 }
+
+// A step of 1 moves no join, and any other moves one only to a multiple.
+pub spec fn is_midway_or_on_step(join: Handover, step: Int) -> Bool {
+  join.at == middle_of(join.shared) or (step > 1 and is_multiple(join.at, step))
+}
+
+pub spec fn distance_from_middle(at: Int, shared: Range) -> Int {
+  max(at - middle_of(shared), middle_of(shared) - at)
+}
+
+// Of the multiples in `shared` or at its end, `at` is the nearest to the middle, or the earlier of
+// two that are.
+pub spec fn is_nearest_multiple(at: Int, shared: Range, step: Int) -> Bool {
+  shared.start <= at <= shared.end
+    and is_multiple(at, step)
+    and every other in shared.start..shared.end + 1 {
+      if is_multiple(other, step) {
+        distance_from_middle(at, shared) < distance_from_middle(other, shared)
+          or (distance_from_middle(at, shared) == distance_from_middle(other, shared)
+            and at <= other)
+      }
+    }
+}
+
+// What the pick at `next` shares with the one before it, if their portions meet.
+pub spec fn shared_before(next: Int, picks: [Pick], spans: [Span]) -> Range? {
+  if not (0 < next < picks.size) { return none }
+
+  from = picks[next - 1]
+  to = picks[next]
+  if from.portion.end != to.portion.start or max(from.span, to.span) >= spans.size { return none }
+  shared_by(spans[from.span], spans[to.span])
+}
+
+// `at` is a join's nearest multiple, and neither of the joins beside it has a better right to that.
+// The nearer one has, or the later of two that are equally near.
+pub spec fn has_right_to(at: Int, shared: Range, before: Range?, after: Range?, step: Int) -> Bool {
+  is_nearest_multiple(at, shared, step)
+    and (if before is some(other) and is_nearest_multiple(at, other, step) {
+      distance_from_middle(at, shared) <= distance_from_middle(at, other)
+    })
+    and if after is some(other) and is_nearest_multiple(at, other, step) {
+      distance_from_middle(at, shared) < distance_from_middle(at, other)
+    }
+}
+
+// A join is at the multiple that it has a right to, or in the middle if there's none.
+pub spec fn is_placed(at: Int, shared: Range, before: Range?, after: Range?, step: Int) -> Bool {
+  has_right_to(at, shared, before, after, step)
+    or (at == middle_of(shared) and every other in shared.start..shared.end + 1 {
+      not has_right_to(other, shared, before, after, step)
+    })
+}
+
+pub spec fn are_joins_placed(picks: [Pick], spans: [Span], step: Int) -> Bool {
+  every next in 1..picks.size {
+    if shared_before(next, picks, spans) is some(shared) {
+      before = shared_before(next - 1, picks, spans)
+      after = shared_before(next + 1, picks, spans)
+      is_placed(picks[next].portion.start, shared, before, after, step)
+    }
+  }
 }
 
 // What salvages are compared by.
@@ -325,7 +387,6 @@ pub spec fn is_best_salvage(
   is_salvage(picks, spans, target)
     and salvaged.handovers == handovers_of(picks, spans, overlap)
     and salvaged.cuts == cuts_of(picks, spans, overlap)
-    and (every join in joins_of(picks, spans) { is_midway(join) })
     and salvaged.cost == cost_of(picks, spans)
     and every other: List<Pick> {
       if is_salvage(other, spans, target) {

@@ -145,6 +145,11 @@ export fn solve(
       and rules.are_handovers_of(cover.handovers, cover.picks, spans)
   }
 
+  claim if succeeds and result is :covered(cover) {
+    rules.are_joins_placed(cover.picks, spans, step)
+      and every join in cover.handovers { rules.is_midway_or_on_step(join, step) }
+  }
+
   // Its cost is right, and no other cover is better.
   claim if succeeds and result is :covered(cover) {
     cover.cost == rules.cost_of(cover.picks, spans) and every other: List<Pick> {
@@ -228,6 +233,10 @@ export fn salvage(
   claim if succeeds { rules.is_best_salvage(result, spans, target, overlap, goal) }
   claim if succeeds { rules.are_the_gaps(result.gaps, spans, target) }
   claim if succeeds { rules.is_increasing(result.irreplaceable) }
+  claim if succeeds {
+    rules.are_joins_placed(result.picks, spans, step)
+      and every join in result.handovers + result.cuts { rules.is_midway_or_on_step(join, step) }
+  }
 
   // Nothing that was recorded is lost, and nothing is assigned twice.
   claim if succeeds {
@@ -253,6 +262,8 @@ fn best_salvage(problem: Problem, obstacles: [Obstacle], goal: Goal, step: Int) 
   claim rules.is_best_salvage(result, spans, target, overlap, goal)
   claim rules.are_the_gaps(result.gaps, spans, target)
   claim rules.is_increasing(result.irreplaceable)
+  claim rules.are_joins_placed(result.picks, spans, step)
+  claim every join in rules.joins_of(result.picks, spans) { rules.is_midway_or_on_step(join, step) }
   claim if obstacles.is_empty() {
     result.cuts.is_empty() and result.gaps.is_empty() and every index: Size {
       result.irreplaceable.has(index) == rules.is_irreplaceable(index, spans, target, overlap)

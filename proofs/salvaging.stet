@@ -1,7 +1,7 @@
 // What follows from being a salvage, and why a cover is a salvage with no cuts and no gaps.
 import ../rules {
   are_handovers_of, cuts_of, handovers_of, has_bridge, is_bridged, is_cover, is_in_a_portion,
-  is_in_a_span, is_midway, is_salvage, is_unrecorded, join_of, joins_of, no_portions_overlap,
+  is_in_a_span, is_salvage, is_unrecorded, join_of, joins_of, no_portions_overlap,
 }
 import ../spancover { Pick, Range, Span }
 
@@ -43,7 +43,6 @@ pub proof fn cover_is_a_salvage(picks: [Pick], spans: [Span], target: Range, ove
 pub proof fn salvage_is_a_cover(picks: [Pick], spans: [Span], target: Range, overlap: Int) {
   require is_salvage(picks, spans, target) and cuts_of(picks, spans, overlap).size == 0
   require target.start <= target.end, overlap >= 0, is_bridged(spans, target, overlap)
-  require every join in joins_of(picks, spans) { is_midway(join) }
   claim is_cover(picks, spans, target, overlap)
   claim are_handovers_of(handovers_of(picks, spans, overlap), picks, spans)
 

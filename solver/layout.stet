@@ -1,5 +1,10 @@
 // Divides what was recorded among the pieces of a chain.
-import ../rules { cuts_of, handovers_of, is_midway, is_salvage, join_of, joins_of, score_of }
+part proofs/placing
+
+import ../rules {
+  are_joins_placed, cuts_of, handovers_of, is_midway_or_on_step, cost_of, is_multiple, is_placed,
+  middle_of, shared_before, is_salvage, join_of, joins_of, score_of,
+}
 import ../spancover { Handover, Pick, Range }
 import ./multiples { nearest_multiple }
 import ./pieces { Piece }
@@ -16,24 +21,29 @@ pub fn lay_out(chain: [Piece], problem: Problem, step: Int) -> Layout {
   claim is_salvage(result.picks, spans, problem.target)
   claim result.handovers == handovers_of(result.picks, spans, overlap)
   claim result.cuts == cuts_of(result.picks, spans, overlap)
-  claim every join in joins_of(result.picks, spans) { is_midway(join) }
+  claim every join in joins_of(result.picks, spans) { is_midway_or_on_step(join, step) }
+  claim are_joins_placed(result.picks, spans, step)
   claim score_of(result.picks, spans, overlap) == chain_score(chain, overlap)
 
   picks = picks_along(chain, step)
-  prove is_salvage(picks, spans, problem.target)
+  proof picks_are_a_salvage(picks, chain, problem, step)
 
   var handovers = List<Handover>(), cuts = List<Handover>()
   for next in 1..chain.size {
     invariant handovers == handovers_of(picks[..min(next, chain.size)], spans, overlap)
     invariant cuts == cuts_of(picks[..min(next, chain.size)], spans, overlap)
     invariant cuts.size == cuts_along(chain[..min(next, chain.size)], overlap)
-    invariant every join in joins_of(picks[..min(next, chain.size)], spans) { is_midway(join) }
+    invariant every join in joins_of(picks[..min(next, chain.size)], spans) {
+      is_midway_or_on_step(join, step)
+    }
 
     prove joins_of(picks[..next + 1], spans)
       == joins_of(picks[..next], spans) + join_of(picks[next - 1], picks[next], spans)
 
     midway = join_before(next, chain) else continue
     join = Handover { ..midway, at: picks[next].portion.start }
+    prove join_of(picks[next - 1], picks[next], spans) == [join]
+    proof moves_only_to_a_multiple(join, next, chain, step)
     is_short = i128(join.shared.end) - join.shared.start < problem.overlap
     if is_short { cuts.push(join) } else { handovers.push(join) }
   }
@@ -58,7 +68,9 @@ fn join_before(next: Int, chain: [Piece]) -> Handover? {
 // Where that join falls with a step. Only the nearest join may move to a multiple, since two that
 // went to the same one would leave a piece with no portion.
 fn position_of_join(next: Size, chain: [Piece], step: Int) -> Int? {
-  proved require step >= 1
+  proved require is_rising(chain) and step >= 1
+  claim (result is none) == (shared_along(next, chain) is none)
+  claim if result is some(at) { is_placed_along(at, next, chain, step) }
 
   join = try join_before(next, chain)
   multiple = nearest_multiple(join.at, join.shared, step) else return join.at
@@ -75,16 +87,13 @@ fn position_of_join(next: Size, chain: [Piece], step: Int) -> Int? {
 
 // Gives each piece the stretch between its joins. On a side with no join, it keeps all that it has.
 fn picks_along(chain: [Piece], step: Int) -> List<Pick> {
-  proved require step >= 1
-  claim result.size == chain.size
-  claim every i, pick in result {
-    pick.span == chain[i].span
-      and pick.portion.start == (position_of_join(i, chain, step) else chain[i].start)
-      and pick.portion.end == (position_of_join(i + 1, chain, step) else chain[i].end)
-  }
+  proved require is_rising(chain) and step >= 1
+  claim are_picks_along(result, chain, step)
 
   var picks = List<Pick>(), before: Int? = none
   for at, piece in chain {
+    invariant picks.size == at and every i, pick in picks { is_pick_along(pick, i, chain, step) }
+
     after = position_of_join(at + 1, chain, step)
     portion = Range { start: before else piece.start, end: after else piece.end }
     picks.push(Pick { span: piece.span, portion })

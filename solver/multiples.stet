@@ -1,10 +1,15 @@
 // Finds the multiple of the step that a join would move to.
+import ../rules { is_multiple, is_nearest_multiple, middle_of }
 import ../spancover { Range }
 
 // Returns the multiple of `step` that's nearest to `middle`, of those in `shared` or at its end. Of
 // two that are equally near, it's the earlier.
 pub fn nearest_multiple(middle: Int, shared: Range, step: Int) -> Int? {
-  proved require shared.start <= middle <= shared.end and step >= 1
+  proved require shared.start <= shared.end and middle == middle_of(shared) and step >= 1
+  claim if result is some(at) { is_nearest_multiple(at, shared, step) }
+  claim if result is none {
+    every at in shared.start..shared.end + 1 { not is_multiple(at, step) }
+  }
 
   back = middle.floor_mod(step)
   if back == 0 { return middle }
