@@ -1,7 +1,11 @@
 // Laws about `solve` and `salvage`, and about the terms in their claims. This file is only here for
 // its proofs.
 import ./proofs/bridging { every_cover_picks, obstacle_is_unbridged, removal_unbridges }
-import ./rules { has_some, is_bridged, is_cover, is_obstacle, is_short_handover, is_valid_input }
+import ./proofs/stepping { same_spans_join_alike }
+import ./rules {
+  are_same_joins, have_same_spans, has_some, is_bridged, is_cover, is_obstacle, is_short_handover,
+  is_valid_input,
+}
 import ./spancover {
   Goal, Obstacle, Outcome, Pick, Range, Salvaged, ShortHandover, Span, salvage, solve,
 }
@@ -59,6 +63,52 @@ pub fn solve_and_salvage(
   }
 
   (solve(spans, target, overlap, goal, step), salvage(spans, target, overlap, goal, step))
+}
+
+// A step changes nothing in a salvage but where its joins fall.
+pub fn salvage_with_and_without_step(
+  spans: [Span],
+  target: Range,
+  overlap: Int,
+  goal: Goal,
+  step: Int,
+) -> (Salvaged, Salvaged) {
+  claim succeeds == (is_valid_input(spans, target, overlap) and step >= 1)
+  claim if succeeds {
+    (stepped, plain) = result
+    have_same_spans(stepped.picks, plain.picks)
+      and stepped.cost == plain.cost
+      and stepped.gaps == plain.gaps
+      and stepped.irreplaceable == plain.irreplaceable
+      and are_same_joins(stepped.handovers, plain.handovers)
+      and are_same_joins(stepped.cuts, plain.cuts)
+  }
+
+  with_step = salvage(spans, target, overlap, goal, step)
+  without = salvage(spans, target, overlap, goal)
+  proof same_spans_join_alike(with_step.picks, without.picks, spans, target, overlap)
+  (with_step, without)
+}
+
+// Nor does it in a cover, and it changes nothing at all in a blocked answer.
+pub fn solve_with_and_without_step(
+  spans: [Span],
+  target: Range,
+  overlap: Int,
+  goal: Goal,
+  step: Int,
+) -> (Outcome, Outcome) {
+  claim succeeds == (is_valid_input(spans, target, overlap) and step >= 1)
+  claim if succeeds and result.1 is :blocked(_) { result.0 == result.1 }
+  claim if succeeds and result.1 is :covered(plain) {
+    result.0 is :covered(stepped)
+      and have_same_spans(stepped.picks, plain.picks)
+      and stepped.cost == plain.cost
+      and stepped.irreplaceable == plain.irreplaceable
+      and are_same_joins(stepped.handovers, plain.handovers)
+  }
+
+  (solve(spans, target, overlap, goal, step), solve(spans, target, overlap, goal))
 }
 
 // Someone who's blocked finds more spans, and tries again.

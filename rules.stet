@@ -415,3 +415,12 @@ pub spec fn are_the_gaps(gaps: [Range], spans: [Span], target: Range) -> Bool {
       every i in 0..j { gaps[i].end < gaps[j].start }
     }
 }
+
+pub spec fn have_same_spans(a: [Pick], b: [Pick]) -> Bool {
+  a.size == b.size and every i, pick in a { pick.span == b[i].span }
+}
+
+// They differ at most in where they fall.
+pub spec fn are_same_joins(a: [Handover], b: [Handover]) -> Bool {
+  a.size == b.size and every i, join in a { Handover { ..join, at: b[i].at } == b[i] }
+}

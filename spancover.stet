@@ -259,6 +259,7 @@ fn best_salvage(problem: Problem, obstacles: [Obstacle], goal: Goal, step: Int) 
   spec overlap = problem.overlap
 
   proved require rules.are_the_obstacles(obstacles, spans, target, overlap) and step >= 1
+  claim result.picks.map(pick => pick.span) == best_chain(problem, goal).map(piece => piece.span)
   claim rules.is_best_salvage(result, spans, target, overlap, goal)
   claim rules.are_the_gaps(result.gaps, spans, target)
   claim rules.is_increasing(result.irreplaceable)

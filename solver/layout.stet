@@ -18,6 +18,7 @@ pub fn lay_out(chain: [Piece], problem: Problem, step: Int) -> Layout {
   spec overlap = problem.overlap
 
   proved require is_chain(chain, problem) and step >= 1
+  claim result.picks.map(pick => pick.span) == chain.map(piece => piece.span)
   claim is_salvage(result.picks, spans, problem.target)
   claim result.handovers == handovers_of(result.picks, spans, overlap)
   claim result.cuts == cuts_of(result.picks, spans, overlap)
