@@ -297,6 +297,12 @@ pub spec fn is_midway_or_on_step(join: Handover, step: Int) -> Bool {
   join.at == middle_of(join.shared) or (step > 1 and is_multiple(join.at, step))
 }
 
+pub spec fn are_on_step(spans: [Span], step: Int) -> Bool {
+  every span in spans {
+    is_multiple(span.start, step) and is_multiple(span.end, step)
+  }
+}
+
 pub spec fn distance_from_middle(at: Int, shared: Range) -> Int {
   max(at - middle_of(shared), middle_of(shared) - at)
 }

@@ -150,6 +150,11 @@ export fn solve(
       and every join in cover.handovers { rules.is_midway_or_on_step(join, step) }
   }
 
+  // Spans that start and end on whole steps are joined on whole steps.
+  claim if succeeds and result is :covered(cover) and rules.are_on_step(spans, step) {
+    every join in cover.handovers { rules.is_multiple(join.at, step) }
+  }
+
   // Its cost is right, and no other cover is better.
   claim if succeeds and result is :covered(cover) {
     cover.cost == rules.cost_of(cover.picks, spans) and every other: List<Pick> {
@@ -238,6 +243,11 @@ export fn salvage(
       and every join in result.handovers + result.cuts { rules.is_midway_or_on_step(join, step) }
   }
 
+  // Spans that start and end on whole steps are joined on whole steps.
+  claim if succeeds and rules.are_on_step(spans, step) {
+    every join in result.handovers + result.cuts { rules.is_multiple(join.at, step) }
+  }
+
   // Nothing that was recorded is lost, and nothing is assigned twice.
   claim if succeeds {
     rules.no_portions_overlap(result.picks) and every at in target.start..target.end {
@@ -265,6 +275,10 @@ fn best_salvage(problem: Problem, obstacles: [Obstacle], goal: Goal, step: Int) 
   claim rules.is_increasing(result.irreplaceable)
   claim rules.are_joins_placed(result.picks, spans, step)
   claim every join in rules.joins_of(result.picks, spans) { rules.is_midway_or_on_step(join, step) }
+  claim if rules.are_on_step(spans, step) {
+    every join in rules.joins_of(result.picks, spans) { rules.is_multiple(join.at, step) }
+  }
+
   claim if obstacles.is_empty() {
     result.cuts.is_empty() and result.gaps.is_empty() and every index: Size {
       result.irreplaceable.has(index) == rules.is_irreplaceable(index, spans, target, overlap)

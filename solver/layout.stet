@@ -2,8 +2,9 @@
 part proofs/placing
 
 import ../rules {
-  are_joins_placed, cuts_of, handovers_of, is_midway_or_on_step, cost_of, is_multiple, is_placed,
-  middle_of, shared_before, is_salvage, join_of, joins_of, score_of,
+  are_joins_placed, are_on_step, has_right_to, is_nearest_multiple, cuts_of, handovers_of,
+  is_midway_or_on_step, cost_of, is_multiple, is_placed, middle_of, shared_before, is_salvage,
+  join_of, joins_of, score_of,
 }
 import ../spancover { Handover, Pick, Range }
 import ./multiples { nearest_multiple }
@@ -24,6 +25,10 @@ pub fn lay_out(chain: [Piece], problem: Problem, step: Int) -> Layout {
   claim result.cuts == cuts_of(result.picks, spans, overlap)
   claim every join in joins_of(result.picks, spans) { is_midway_or_on_step(join, step) }
   claim are_joins_placed(result.picks, spans, step)
+  claim if are_on_step(spans, step) {
+    every join in joins_of(result.picks, spans) { is_multiple(join.at, step) }
+  }
+
   claim score_of(result.picks, spans, overlap) == chain_score(chain, overlap)
 
   picks = picks_along(chain, step)
@@ -38,6 +43,10 @@ pub fn lay_out(chain: [Piece], problem: Problem, step: Int) -> Layout {
       is_midway_or_on_step(join, step)
     }
 
+    invariant if are_on_step(spans, step) {
+      every join in joins_of(picks[..min(next, chain.size)], spans) { is_multiple(join.at, step) }
+    }
+
     prove joins_of(picks[..next + 1], spans)
       == joins_of(picks[..next], spans) + join_of(picks[next - 1], picks[next], spans)
 
@@ -45,6 +54,10 @@ pub fn lay_out(chain: [Piece], problem: Problem, step: Int) -> Layout {
     join = Handover { ..midway, at: picks[next].portion.start }
     prove join_of(picks[next - 1], picks[next], spans) == [join]
     proof moves_only_to_a_multiple(join, next, chain, step)
+    proof if are_on_step(spans, step) {
+      whole_steps_need_no_yielding(join.at, next, chain, problem, step)
+    }
+
     is_short = i128(join.shared.end) - join.shared.start < problem.overlap
     if is_short { cuts.push(join) } else { handovers.push(join) }
   }

@@ -76,3 +76,54 @@ proof fn moves_only_to_a_multiple(join: Handover, next: Int, chain: [Piece], ste
 
   prove if step == 1 { is_multiple(middle_of(join.shared), step) }
 }
+
+// A stretch that starts and ends on multiples has one within half a step of its middle. Neighboring
+// joins are then at least a step apart, so they never want the same one.
+proof fn whole_steps_need_no_yielding(
+  at: Int,
+  next: Int,
+  chain: [Piece],
+  problem: Problem,
+  step: Int,
+) {
+  require is_chain(chain, problem), is_placed_along(at, next, chain, step), step >= 1
+  require are_on_step(problem.spans, step)
+  claim is_multiple(at, step)
+
+  shared = shared_along(next, chain) else return
+  nearest = nearest_when_whole(shared, step)
+  if shared_along(next - 1, chain) is some(before) { a_step_apart(before, shared, step) }
+  if shared_along(next + 1, chain) is some(after) { a_step_apart(shared, after, step) }
+  prove has_right_to(
+    nearest,
+    shared,
+    shared_along(next - 1, chain),
+    shared_along(next + 1, chain),
+    step,
+  )
+}
+
+spec fn is_whole(shared: Range, step: Int) -> Bool {
+  shared.start <= shared.end and is_multiple(shared.start, step) and is_multiple(shared.end, step)
+}
+
+spec fn nearest_when_whole(shared: Range, step: Int) -> Int {
+  require is_whole(shared, step)
+  claim is_nearest_multiple(result, shared, step)
+  claim -step <= 2 * (result - middle_of(shared)) < step
+
+  middle = middle_of(shared)
+  back = middle.floor_mod(step)
+  if 2 * back <= step { middle - back } else { middle - back + step }
+}
+
+proof fn a_step_apart(first: Range, second: Range, step: Int) {
+  require is_whole(first, step), is_whole(second, step)
+  require first.start < second.start, first.end < second.end
+  claim every at: Int {
+    not (is_nearest_multiple(at, first, step) and is_nearest_multiple(at, second, step))
+  }
+
+  prove middle_of(second) - middle_of(first) >= step
+  prove nearest_when_whole(first, step) < nearest_when_whole(second, step)
+}
