@@ -34,8 +34,8 @@ use span 0 for 0..55
 use span 1 for 55..100
 cost 9, irreplaceable [0]
 ```
-demo/main.stet is a longer example, with named recordings, and a target that can't be covered and is
-salvaged instead.
+demo/main.stet is a longer example, with named recordings, a step, and a target that can't be
+covered and is salvaged instead.
 
 ## Which call to use
 - Use `solve` when only a full cover will do, as with a watch that can't be left empty. If there's
@@ -45,22 +45,23 @@ salvaged instead.
   with. If there's a full cover, it gives you the same one as `solve`.
 
 ## solve
-`solve(spans, target, overlap, goal = :cheapest)`
+`solve(spans, target, overlap, goal = :cheapest, step = 1)`
 
 - Positions and costs are whole numbers in your own units, such as frames and cents. A range has its
   start and not its end, so 0..50 and 50..100 touch, with an overlap of 0.
 - The spans may come in any order and extend past the target. An answer names them by their indexes.
 - The goal is `:cheapest` or `:fewest`, and the other measure breaks ties. A span costs the same
   however little of it is used.
-- It fails with `InvalidInput` if a span or the target ends before it starts, or if a cost or the
-  overlap is negative.
+- The step moves handovers to whole frames, as [Giving a step](#giving-a-step) shows.
+- It fails with `InvalidInput` if a span or the target ends before it starts, if a cost or the
+  overlap is negative, or if the step is below 1.
 
 It returns `:covered(cover)`, which has:
 
 | Field | What it holds |
 |-|-|
 | `picks` | The chosen spans from left to right, each with its `portion` of the target |
-| `handovers` | For each two neighbors, `from` and `to`: the range they have `shared`, and its middle, `at`, where one takes over |
+| `handovers` | For each two neighbors, `from` and `to`: the range they have `shared`, and `at`, where one takes over. That's its middle, unless a step moves it |
 | `cost` | The total, as an i128 so that it can't overflow |
 | `irreplaceable` | The spans that every cover needs, at any cost, in order of their indexes |
 
@@ -72,7 +73,7 @@ Or it returns `:blocked(obstacles)`, from left to right. Any one of them prevent
 | `:short_handover(short)` | The span `to` starts after `from`, meets it and goes on past its end, but what they have `shared` is too short, and no span extends past both ends of it. It lies inside the target, and touches neither edge. |
 
 ## salvage
-`salvage(spans, target, overlap, goal = :cheapest)`
+`salvage(spans, target, overlap, goal = :cheapest, step = 1)`
 
 It takes and refuses the same input as `solve`, and is never blocked. It keeps every position of the
 target that any span has, whatever that costs. Where two picks meet and their spans share less than
@@ -111,6 +112,36 @@ It returns a `Salvaged`, which has:
 | `cost` | The total, as an i128 |
 | `irreplaceable` | The spans without which a recorded position would be lost, or more cuts would be needed, in order of their indexes |
 
+## Giving a step
+Film at 25 frames a second can only be switched every 40 milliseconds. Give either call that as its
+`step`, and each join, whether a handover or a cut, moves from the middle of what its spans share to
+the nearest multiple of 40. The portions on its two sides follow it.
+
+```stet
+spans = [Span { start: 0, end: 6000, cost: 1 }, Span { start: 4040, end: 10_000, cost: 1 }]
+film = Range { start: 0, end: 10_000 }
+
+for step in [1, 40] {
+  salvaged = spancover.salvage(spans, film, 1000, step: step)
+  Console.print("step {step}: {salvaged.picks.map(pick => pick.portion)}")
+}
+```
+```
+step 1: [0..5020, 5020..10000]
+step 40: [0..5000, 5000..10000]
+```
+
+- Multiples are counted from position 0, in both directions. Of two that are equally near, a join
+  takes the earlier, unless only the later is shared.
+- The step plays no part in choosing, so nothing else in the answer changes. The target's ends and a
+  gap's edges aren't joins, and stay where they are.
+- If all your spans start and end on multiples, every join lands on one. If they don't, **a join may
+  stay in the middle**, so look for any whose `at` isn't a multiple. It stays if:
+  - its spans share no multiple, even at an end of `shared`, since one of them would get positions
+    that it doesn't have
+  - another join gets the same multiple, since the pick between them would have no portion. The
+    nearest join gets it, or the later of two that are equally near.
+
 ## Speed
 Both calls take O(n log n) time for n spans, however long the target is and however many gaps and
 cuts it has. On a million spans, each took about a second or less in most shapes, and under 300 MB.
@@ -120,9 +151,13 @@ In the slowest shapes found, `solve` took 2 seconds and `salvage` took 4.5. Java
 Build it with `stet release spancover.stet --lib python -o DIR`, or another language in place of
 `python`. tests/hosts/ has calls to copy.
 
+The step comes after the goal, as in Python's `solve(spans, target, 5, step=40)` or JavaScript's
+`solve(spans, target, 5, "cheapest", 40)`. C, Rust and Go have no optional arguments, so pass 1 there
+if you don't want one.
+
 In JavaScript, a position or a cost arrives as a number if it's within ±(2^53 - 1), and as a bigint
-if it isn't, so nothing is ever rounded. You can pass a bigint for any position, cost or overlap,
-and have to beyond that range.
+if it isn't, so nothing is ever rounded. You can pass a bigint for any position, cost, overlap
+or step, and have to beyond that range.
 
 ## What's proved
 For every input:
@@ -131,7 +166,8 @@ For every input:
 
 When `solve` returns a cover:
 - The portions tile the target exactly, and each lies inside its own span.
-- Neighboring picks share at least the required overlap, and hand over in the middle of it.
+- Neighboring picks share at least the required overlap, and a handover is listed where their
+  portions meet.
 - The cost is the picks' total, and no other cover is better by your goal or its tiebreak.
 - A span is called irreplaceable exactly if the target is blocked once that span is removed, and
   every possible cover picks it. Those spans are listed in order, with no repeats.
@@ -152,13 +188,22 @@ When `salvage` returns:
 - Each position of the target is either in exactly one portion, whose span has it, or in one listed
   gap, which no span has any of. Portions are never empty and stay within the target. Gaps are
   whole.
-- Wherever two portions meet, and nowhere else, it lists a join, at the middle of what their spans
-  share. That's a handover if they share the required overlap, and a cut if they don't.
+- Wherever two portions meet, and nowhere else, it lists a join. That's a handover if their spans
+  share the required overlap, and a cut if they don't.
 - The cost is the picks' total. No other salvage has fewer cuts, and none with as few is better by
   your goal or its tiebreak.
 - Each list is in order, with no repeats.
 - If `solve` gives a cover, the picks, handovers, cost and irreplaceable spans are the very same,
   and there are no cuts and no gaps. If it doesn't, which spans are irreplaceable is only tested.
+
+Of the step, in both calls:
+- A join is at the multiple in its shared stretch that's nearest to the middle, or the earlier of
+  two. It's in the middle instead just if there's no such multiple, or if a join beside it has the
+  same one and is nearer, or as near and later.
+- With a step of 1, every join is in the middle. With any other, a join that moves is on a multiple.
+- If all the spans start and end on multiples, every join is on one.
+- The picked spans, the cost, the shared stretches, which joins are cuts, the gaps and the
+  irreplaceable spans are the same as with no step. So is whether you're blocked, and by what.
 
 The claims are on the two calls and in proved.stet. Their terms are defined there and in rules.stet,
 and share no code with the solver. The proofs are about the Stet source, and assume that memory
@@ -171,9 +216,9 @@ yours, since it doesn't use a package's claims for those.
 ## What's only tested
 - Which spans are irreplaceable in a salvage that has cuts or gaps. tests/salvage_model.tests
   removes each span in turn, and sees whether a position is lost or more cuts are needed.
-- That the claims' terms mean what the spec does. tests/model.tests and tests/salvage_model.tests
-  compare the answers with slow models that use none of them.
-- The default goal, and the messages.
+- That the claims' terms mean what the spec does. tests/model.tests, tests/salvage_model.tests
+  and tests/step_model.tests compare the answers with slow models that use none of them.
+- The default goal and step, the messages, and that a bad step is refused before any other fault.
 - The code that copies values to and from another language. The scripts in test/ make both calls
   from Python, C, Rust, Go and JavaScript, built as `js` and as `wasm`. No test calls them from
   Swift or Kotlin.

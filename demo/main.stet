@@ -30,10 +30,14 @@ fn describe(obstacle: Obstacle) -> Text {
   }
 }
 
-fn plan(target: Range, overlap: Int, goal: Goal) {
+fn plan(target: Range, overlap: Int, goal: Goal, step: Int = 1) {
   Console.print("The {goal.name} recordings of {target}, overlapping by {overlap} minutes")
+  if step > 1 {
+    Console.print("  with handovers moved to multiples of {step} minutes")
+  }
+
   spans = recordings.map(recording => recording.span)
-  match spancover.solve(spans, target, overlap, goal) {
+  match spancover.solve(spans, target, overlap, goal, step) {
     :covered(cover) => print_order(cover.picks, cover.cost, cover.irreplaceable)
     :blocked(obstacles) => {
       for obstacle in obstacles { Console.print("  impossible: {describe(obstacle)}") }
@@ -55,6 +59,9 @@ fn plan_salvage(target: Range, overlap: Int) {
 fn main() {
   plan(concert, 5, :cheapest)
   plan(concert, 5, :fewest)
+
+  // The same recordings at the same cost, but each takes over at a round number.
+  plan(concert, 5, :cheapest, step: 5)
 
   // Longer crossfades, and the encore too. There's no cover, but most of it can be saved.
   with_encore = Range { ..concert, end: 200 }
