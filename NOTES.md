@@ -48,7 +48,7 @@ When I give either call a step:
   ends count. Of two that are equally near, it takes the earlier. If there's none, it stays.
   Multiples are counted from 0, in both directions. The target's ends and a gap's edges never move.
 - If several joins would move to the same multiple, the one whose middle is nearest gets it, and the
-  others stay. Of two that are equally near, it's the later join, so that a tie moves a join earlier.
+  others stay. Of two that are equally near, it's the later join, which then moves earlier.
 - Both calls refuse a step below 1, even for an empty target, and before any other fault.
 - Two handovers may use the same stretch. With an overlap of 10, the spans 0..54, 44..55 and 45..100
   are a cover, in which the middle one gets just 49..50. A portion is never empty.

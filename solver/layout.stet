@@ -2,9 +2,9 @@
 part proofs/placing
 
 import ../rules {
-  are_joins_placed, are_on_step, has_right_to, is_nearest_multiple, cuts_of, handovers_of,
-  is_midway_or_on_step, cost_of, is_multiple, is_placed, middle_of, shared_before, is_salvage,
-  join_of, joins_of, score_of,
+  are_joins_placed, are_on_step, cost_of, cuts_of, handovers_of, has_right_to, is_midway_or_on_step,
+  is_multiple, is_nearest_multiple, is_placed, is_salvage, join_of, joins_of, middle_of, score_of,
+  shared_before,
 }
 import ../spancover { Handover, Pick, Range }
 import ./multiples { nearest_multiple }
