@@ -161,28 +161,29 @@ or step, and have to beyond that range.
 
 ## What's proved
 For every input:
-- Each call always ends, never panics, and fails on just the input that's listed above. The error
-  names a fault that the input really has, and if that's in a span, which one.
+- Each call always ends and never panics.
+- It refuses just the input that's listed under [solve](#solve). The error names a fault that the
+  input really has, and if that's in a span, which one.
 
 When `solve` returns a cover:
 - The portions tile the target exactly, and each lies inside its own span.
-- Neighboring picks share at least the required overlap, and a handover is listed where their
-  portions meet.
+- The spans of neighboring picks share at least the required overlap, and a handover is listed where
+  their portions meet.
 - The cost is the picks' total, and no other cover is better by your goal or its tiebreak.
-- A span is called irreplaceable exactly if the target is blocked once that span is removed, and
-  every possible cover picks it. Those spans are listed in order, with no repeats.
+- A span is called irreplaceable exactly if removing it blocks the target, so every possible cover
+  picks it. Those spans are listed in order, with no repeats.
 
 When it returns `:blocked`:
-- No cover exists, and at least one obstacle is listed. Each is what the table says, so a gap is
-  never reported in pieces.
+- No cover exists, and at least one obstacle is listed. Each is a real gap or short handover, as
+  the table of obstacles describes them. A gap is never reported in pieces.
 - None is left out. Every position that no span has is in a listed gap, and every short handover is
   listed, by one of the pairs of spans that share that stretch.
 - They go from left to right, and no stretch is listed twice.
-- If you mend them all, you get a cover. To mend one, add a span that runs from `overlap` before
-  the end of what's on its left to `overlap` after the start of what's on its right. It needn't go
-  past the target's edges.
-- You can't ignore any. You're still blocked if no span that you add has any of a listed gap, or if
-  none extends past both ends of a listed short handover.
+- If you mend them all, you get a cover. To mend one, add a span that runs across it and reaches
+  `overlap` into what's on each side, though it needn't go past the target's edges. With an overlap
+  of 5, the span 55..85 mends the gap 60..80, and 25..33 mends a short handover that shares 28..30.
+- You can't ignore any. A gap still blocks you if you add nothing in it. So does a short handover,
+  if you add no span that extends past both its ends.
 
 When `salvage` returns:
 - Each position of the target is either in exactly one portion, whose span has it, or in one listed
@@ -194,14 +195,16 @@ When `salvage` returns:
   your goal or its tiebreak.
 - Each list is in order, with no repeats.
 - If `solve` gives a cover, the picks, handovers, cost and irreplaceable spans are the very same,
-  and there are no cuts and no gaps. If it doesn't, which spans are irreplaceable is only tested.
+  and there are no cuts and no gaps.
+- In a salvage that has cuts or gaps, which spans are irreplaceable is only tested.
 
 Of the step, in both calls:
-- A join is at the multiple in its shared stretch that's nearest to the middle, or the earlier of
-  two. It's in the middle instead just if there's no such multiple, or if a join beside it has the
-  same one and is nearer, or as near and later.
-- With a step of 1, every join is in the middle. With any other, a join that moves is on a multiple.
-- If all the spans start and end on multiples, every join is on one.
+- A join moves from the middle of what its spans share to the nearest multiple that they share. Of
+  two that are equally near, it takes the earlier.
+- It stays in the middle instead in just two cases: its spans share no multiple, or the join beside
+  it wants the same one and is nearer to it. If they're equally near, the later join wins.
+- With a step of 1, every join is in the middle.
+- If all the spans start and end on multiples, every join is on one. Otherwise some may not be.
 - The picked spans, the cost, the shared stretches, which joins are cuts, the gaps and the
   irreplaceable spans are the same as with no step. So is whether you're blocked, and by what.
 
