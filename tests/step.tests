@@ -128,6 +128,27 @@ test "a step never leaves a pick with no portion" {
     == [pick(0, 0, 49), pick(1, 49, 50), pick(2, 50, 100)]
 }
 
+// Where the handovers fall in a cover of the event that needs all these spans, in this order.
+fn handovers_along(spans: [Span], overlap: Int, step: Int) -> List<Int> {
+  cover = cover_of(spans, event, overlap, step)
+  positions = cover.handovers.map(handover => Int(handover.at))
+  bounds = [0] + positions + [100]
+  expect cover.picks == List.filled_by(spans.size, i => pick(i, bounds[i], bounds[i + 1]))
+  expect cover.irreplaceable == cover.picks.map(pick => pick.span)
+  positions
+}
+
+test "a join that loses its nearest multiple takes the one on its other side" {
+  expect cover_of([span(0, 54), span(44, 55), span(45, 100)], event, 10, 5) == Cover {
+    picks: [pick(0, 0, 45), pick(1, 45, 50), pick(2, 50, 100)],
+    handovers: [join(0, 1, 45, range(44, 54)), join(1, 2, 50, range(45, 55))],
+    cost: 3,
+    irreplaceable: [0, 1, 2],
+  }
+
+  expect handovers_along([span(0, 58), span(42, 61), span(45, 100)], 15, 10) == [50, 60]
+}
+
 test "the largest positions and steps don't overflow" {
   low = Int.min_value()
   high = Int.max_value()
