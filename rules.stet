@@ -361,6 +361,26 @@ pub spec fn are_joins_placed(picks: [Pick], spans: [Span], step: Int) -> Bool {
   }
 }
 
+// The two picks could meet at `at` instead, and each would still have a portion inside its span.
+pub spec fn could_meet_at(at: Int, from: Pick, to: Pick, spans: [Span]) -> Bool {
+  max(from.span, to.span) < spans.size
+    and from.portion.start < at < to.portion.end
+    and spans[to.span].start <= at <= spans[from.span].end
+}
+
+// No join that's off the step could be moved to a multiple, with the others left where they are.
+pub spec fn has_no_needless_miss(picks: [Pick], spans: [Span], step: Int) -> Bool {
+  every next in 1..picks.size {
+    from = picks[next - 1]
+    to = picks[next]
+    if from.portion.end == to.portion.start and not is_multiple(to.portion.start, step) {
+      every at: Int {
+        not (is_multiple(at, step) and could_meet_at(at, from, to, spans))
+      }
+    }
+  }
+}
+
 // What salvages are compared by.
 pub spec data Score { cuts: Int, cost: Int, count: Int }
 

@@ -150,6 +150,11 @@ export fn solve(
       and every join in cover.handovers { rules.is_midway_or_on_step(join, step) }
   }
 
+  // No handover is left off the step if it alone could be moved onto it.
+  claim if succeeds and result is :covered(cover) {
+    rules.has_no_needless_miss(cover.picks, spans, step)
+  }
+
   // Spans that start and end on whole steps are joined on whole steps.
   claim if succeeds and result is :covered(cover) and rules.are_on_step(spans, step) {
     every join in cover.handovers { rules.is_multiple(join.at, step) }
@@ -242,6 +247,9 @@ export fn salvage(
     rules.are_joins_placed(result.picks, spans, step)
       and every join in result.handovers + result.cuts { rules.is_midway_or_on_step(join, step) }
   }
+
+  // No join is left off the step if it alone could be moved onto it.
+  claim if succeeds { rules.has_no_needless_miss(result.picks, spans, step) }
 
   // Spans that start and end on whole steps are joined on whole steps.
   claim if succeeds and rules.are_on_step(spans, step) {

@@ -129,6 +129,20 @@ test "the random puzzles include each way in which a join can miss its nearest m
   expect unshared >= 20 and later_ties >= 20 and outranked >= 20
 }
 
+test "no join is left off the step if it alone could be moved onto it" (seed: u32, goal: Goal) {
+  var rng = random.new(seed)
+  for _ in 0..10 {
+    puzzle = random_puzzle(edit rng)
+    answer = salvage(puzzle.spans, puzzle.target, puzzle.overlap, goal, puzzle.step)
+    for stray in joins_in(answer).filter(join => join.at % puzzle.step != 0) {
+      for at in multiples_near(stray.at, puzzle.target.start, puzzle.target.end, puzzle.step) {
+        moved = with_joins_moved(answer, join => if join == stray { at } else { join.at })
+        expect not puzzle.has_sound_portions(moved)
+      }
+    }
+  }
+}
+
 test "recordings on whole frames are joined on whole frames" (seed: u32, goal: Goal) {
   var rng = random.new(seed)
   Puzzle { spans, target, overlap, .. } = random_puzzle(edit rng)
