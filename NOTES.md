@@ -1,15 +1,7 @@
 # Notes
 
 ## Open questions about the spec
-The ticket "Put joins on whole frames" moves every join to the nearest multiple of the step. Twice
-that clashes with an older rule, which I kept. Neither can happen if all the spans start and end on
-multiples.
-- What if the two spans share no multiple? With 0..47 and 43..100 and a step of 10, a join at 40 or
-  50 would give a span positions that it doesn't have, against rules 1 and 8. For now the join stays
-  at 45, and nothing but its position shows that it's off the step.
-- What if two joins are nearest to the same multiple? With 0..54, 44..55 and 45..100 and a step of
-  5, both would go to 50, and the span between them would be paid for and get no portion. For now
-  one gets 50 and the other stays at 49. Should that one go to a further multiple, here 45?
+None.
 
 ## Rules that must always hold
 When I ask for a cover:
@@ -39,6 +31,9 @@ When I give either call a step:
     change the shared stretches, which joins are cuts, the gaps, the irreplaceable spans or a
     blocked answer.
 14. With a step of 1, or none given, every join is at its middle.
+15. No join is left off the step if moving it alone to a multiple would keep every portion inside
+    its own span, and none empty.
+16. A join that gets its nearest multiple stays there. It never moves to make room for another.
 
 ## Other rules
 - A join is a handover or a cut. Its middle is that of the stretch that the two spans share, rounded
@@ -47,8 +42,13 @@ When I give either call a step:
 - A join moves from its middle to the nearest multiple of the step in the shared stretch, whose two
   ends count. Of two that are equally near, it takes the earlier. If there's none, it stays.
   Multiples are counted from 0, in both directions. The target's ends and a gap's edges never move.
-- If several joins would move to the same multiple, the one whose middle is nearest gets it, and the
-  others stay. Of two that are equally near, it's the later join, which then moves earlier.
+- If several joins would move to the same multiple, the one whose middle is nearest gets it. Of two
+  that are equally near, it's the later join, which then moves earlier.
+- A join that loses its nearest multiple has a second choice: the next multiple on the other side of
+  its middle. Its spans have to share that, and it has to lie strictly between the joins on each
+  side, taken where they fall before any second choice. Two joins that could move to the same second
+  choice settle it as they would a first.
+- A join that gets neither choice stays in its middle, and the answer has no list of such joins.
 - Both calls refuse a step below 1, even for an empty target, and before any other fault.
 - Two handovers may use the same stretch. With an overlap of 10, the spans 0..54, 44..55 and 45..100
   are a cover, in which the middle one gets just 49..50. A portion is never empty.

@@ -7,7 +7,7 @@ import ../rules {
   shared_before,
 }
 import ../spancover { Handover, Pick, Range }
-import ./multiples { nearest_multiple }
+import ./multiples { nearest_multiple, opposite_multiple }
 import ./pieces { Piece }
 import ./problem { Problem }
 import ./search { chain_score, cuts_along, is_chain }
@@ -79,24 +79,74 @@ fn join_before(next: Int, chain: [Piece]) -> Handover? {
   Handover { from: from.span, to: to.span, at: middle, shared }
 }
 
-// Where that join falls with a step. Only the nearest join may move to a multiple, since two that
-// went to the same one would leave a piece with no portion.
+// Where that join falls with a step. All the first choices are settled before any second choice.
+// Only the three joins on each side have a say, so a crowd takes no longer for each of its joins.
 fn position_of_join(next: Size, chain: [Piece], step: Int) -> Int? {
   proved require is_rising(chain) and step >= 1
   claim (result is none) == (shared_along(next, chain) is none)
   claim if result is some(at) { is_placed_along(at, next, chain, step) }
 
   join = try join_before(next, chain)
-  multiple = nearest_multiple(join.at, join.shared, step) else return join.at
+  first_choice_won(next, chain, step) else second_choice_won(next, chain, step) else join.at
+}
+
+fn first_choice(next: Int, chain: [Piece], step: Int) -> Int? {
+  proved require step >= 1
+
+  join = try join_before(next, chain)
+  nearest_multiple(join.at, join.shared, step)
+}
+
+fn first_choice_won(next: Int, chain: [Piece], step: Int) -> Int? {
+  proved require is_rising(chain) and step >= 1
+
+  choice_won(next, chain, other => first_choice(other, chain, step))
+}
+
+// Where the join is once the first choices are settled.
+fn first_position(next: Int, chain: [Piece], step: Int) -> Int? {
+  proved require is_rising(chain) and step >= 1
+
+  join = try join_before(next, chain)
+  first_choice_won(next, chain, step) else join.at
+}
+
+// A join that lost its first choice tries the multiple on its other side, unless a neighbor is in
+// the way.
+fn second_choice(next: Int, chain: [Piece], step: Int) -> Int? {
+  proved require is_rising(chain) and step >= 1
+
+  join = try join_before(next, chain)
+  nearest = try first_choice(next, chain, step)
+  if first_choice_won(next, chain, step) is not none { return none }
+
+  multiple = try opposite_multiple(nearest, join.at, join.shared, step)
+  if first_position(next - 1, chain, step) is some(before) and multiple <= before { return none }
+  if first_position(next + 1, chain, step) is some(after) and after <= multiple { return none }
+  multiple
+}
+
+fn second_choice_won(next: Int, chain: [Piece], step: Int) -> Int? {
+  proved require is_rising(chain) and step >= 1
+
+  choice_won(next, chain, other => second_choice(other, chain, step))
+}
+
+// Returns the join's choice, if it gets it. Only the nearest of those that chose a multiple does,
+// since two that went to the same one would leave a piece with no portion.
+fn choice_won(next: Int, chain: [Piece], choice_of: fn(Int) -> Int?) -> Int? {
+  join = try join_before(next, chain)
+  multiple = try choice_of(next)
   if multiple == join.at { return multiple }
 
   // A join that's nearer lies on the multiple's side, and a tie goes to the later of the two.
   is_forward = join.at < multiple
-  rival = join_before(if is_forward { next + 1 } else { next - 1 }, chain) else return multiple
-  if nearest_multiple(rival.at, rival.shared, step) != multiple { return multiple }
+  beside = if is_forward { next + 1 } else { next - 1 }
+  rival = join_before(beside, chain) else return multiple
+  if choice_of(beside) != multiple { return multiple }
 
   is_earlier_nearer = 2 * i128(multiple) < i128(join.at) + rival.at
-  if is_earlier_nearer == is_forward { multiple } else { join.at }
+  if is_earlier_nearer == is_forward { multiple } else { none }
 }
 
 // Gives each piece the stretch between its joins. On a side with no join, it keeps all that it has.

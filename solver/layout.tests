@@ -37,13 +37,13 @@ test "a join stays in the middle if its spans share no multiple" {
 }
 
 test "of the joins that would move to one multiple, the nearest gets it" {
-  expect portions_of([(0, 54), (44, 55), (45, 100)], 5) == ["0..49", "49..50", "50..100"]
+  expect portions_of([(0, 54), (44, 55), (45, 100)], 5) == ["0..45", "45..50", "50..100"]
   expect portions_of([(0, 54), (44, 59), (45, 100)], 10) == ["0..50", "50..52", "52..100"]
   expect portions_of([(0, 54), (42, 57), (45, 100)], 10) == ["0..48", "48..50", "50..100"]
   expect portions_of([(0, 52), (40, 53), (41, 54), (42, 100)], 10)
-    == ["0..46", "46..47", "47..50", "50..100"]
+    == ["0..40", "40..47", "47..50", "50..100"]
   expect portions_of([(0, 60), (42, 61), (43, 62), (44, 100)], 10)
-    == ["0..50", "50..52", "52..53", "53..100"]
+    == ["0..50", "50..52", "52..60", "60..100"]
 }
 
 test "of two that are equally near, the later gets it" {

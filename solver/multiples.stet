@@ -1,4 +1,4 @@
-// Finds the multiple of the step that a join would move to.
+// Finds the multiples of the step that a join could move to.
 import ../rules { is_multiple, is_nearest_multiple, middle_of }
 import ../spancover { Range }
 
@@ -19,4 +19,11 @@ pub fn nearest_multiple(middle: Int, shared: Range, step: Int) -> Int? {
   can_go_forward = forward <= i128(shared.end) - middle
   if can_go_back and (back <= forward or not can_go_forward) { return middle - back }
   if can_go_forward { middle + forward } else { none }
+}
+
+// Returns the next multiple on the other side of `middle` from `nearest`, if that's in `shared` or
+// at its end.
+pub fn opposite_multiple(nearest: Int, middle: Int, shared: Range, step: Int) -> Int? {
+  opposite = if middle < nearest { i128(nearest) - step } else { i128(nearest) + step }
+  if shared.start <= opposite <= shared.end { Int(opposite) } else { none }
 }

@@ -24,3 +24,17 @@ test "a multiple that no Int can hold isn't taken" {
   expect nearest_multiple(low + 1, range(low, low + 2), high) == -high
   expect nearest_multiple(-1, range(low, high), high) == 0
 }
+
+test "the opposite multiple may be at either end of the shared stretch, but not past it" {
+  expect opposite_multiple(50, 47, range(40, 54), 10) == 40
+  expect opposite_multiple(50, 47, range(41, 54), 10) is none
+  expect opposite_multiple(-50, -47, range(-54, -40), 10) == -40
+  expect opposite_multiple(-50, -48, range(-54, -41), 10) is none
+}
+
+test "an opposite multiple that no Int can hold isn't taken" {
+  low = Int.min_value()
+  high = Int.max_value()
+  expect opposite_multiple(high - 7, high - 4, range(high - 8, high), 10) is none
+  expect opposite_multiple(low + 8, low + 4, range(low, low + 8), 10) is none
+}

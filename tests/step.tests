@@ -124,7 +124,7 @@ test "a step never gives a span a position that it doesn't have" {
 }
 
 test "a step never leaves a pick with no portion" {
-  expect cover_of([span(0, 54), span(44, 55), span(45, 100)], event, 10, 5).picks
+  expect cover_of([span(0, 54), span(44, 55), span(45, 100)], event, 10, 10).picks
     == [pick(0, 0, 49), pick(1, 49, 50), pick(2, 50, 100)]
 }
 
@@ -147,6 +147,40 @@ test "a join that loses its nearest multiple takes the one on its other side" {
   }
 
   expect handovers_along([span(0, 58), span(42, 61), span(45, 100)], 15, 10) == [50, 60]
+}
+
+test "a second choice never takes a join past its neighbor" {
+  spans = [span(0, 66), span(26, 67), span(27, 68), span(28, 100)]
+  expect handovers_along(spans, 40, 10) == [40, 47, 50]
+}
+
+test "of two joins with one second choice, the nearer gets it, or the later if they tie" {
+  var spans = [span(0, 47), span(33, 50), span(36, 64), span(50, 67), span(53, 100)]
+  expect handovers_along(spans, 14, 10) == [40, 43, 50, 60]
+
+  spans[1] = span(33, 52)
+  expect handovers_along(spans, 14, 10) == [40, 50, 57, 60]
+}
+
+test "a join keeps its nearest multiple, though moving on would make room for another" {
+  expect handovers_along([span(0, 53), span(41, 60), span(42, 100)], 12, 10) == [47, 50]
+}
+
+test "a join may move to the very end of what's shared" {
+  expect cover_of([span(0, 60), span(50, 100)], event, 10, 20).handovers
+    == [join(0, 1, 60, range(50, 60))]
+}
+
+test "a salvage with a cut and gaps gives second choices too, at negative positions" {
+  spans = [span(-97, -46), span(-56, -45), span(-55, -21), span(-24, -3)]
+  expect salvage(spans, range(-100, 0), 10, step: 5) == Salvaged {
+    picks: [pick(0, -97, -55), pick(1, -55, -50), pick(2, -50, -23), pick(3, -23, -3)],
+    handovers: [join(0, 1, -55, range(-56, -46)), join(1, 2, -50, range(-55, -45))],
+    cuts: [join(2, 3, -23, range(-24, -21))],
+    gaps: [range(-100, -97), range(-3, 0)],
+    cost: 4,
+    irreplaceable: [0, 1, 2, 3],
+  }
 }
 
 test "the largest positions and steps don't overflow" {

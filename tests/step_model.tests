@@ -13,7 +13,7 @@ fn multiples_near(at: Int, low: Int, high: Int, step: Int) -> List<Int> {
     .sorted_by(position => ((position - at).abs(), position))
 }
 
-// Where the ticket sends a join, whatever its spans have and wherever the others go.
+// Where plain rounding sends a join, whatever its spans have and wherever the others go.
 fn rounded(join: Handover, step: Int) -> Int {
   multiples_near(join.at, join.at - step, join.at + step, step)[0]
 }
@@ -22,12 +22,37 @@ fn wanted_by(join: Handover, step: Int) -> Int? {
   multiples_near(join.at, join.shared.start, join.shared.end, step).first()
 }
 
-// Where NOTES.md sends it, which allows for both.
-fn settled(join: Handover, joins: [Handover], step: Int) -> Int {
-  multiple = wanted_by(join, step) else return join.at
-  rivals = joins.filter(other => wanted_by(other, step) == multiple)
+// The multiple that the join chose, unless another that chose it is nearer, or as near and later.
+fn won_by(join: Handover, joins: [Handover], choice_of: fn(Handover) -> Int?) -> Int? {
+  multiple = try choice_of(join)
+  rivals = joins.filter(other => choice_of(other) == multiple)
   nearest = rivals.min_by(other => ((other.at - multiple).abs(), -other.at))
-  if nearest == join { multiple } else { join.at }
+  if nearest == join { multiple } else { none }
+}
+
+// Where it would fall if there were no second choices.
+fn first_place(join: Handover, joins: [Handover], step: Int) -> Int {
+  won_by(join, joins, other => wanted_by(other, step)) else join.at
+}
+
+// Its second choice, if it has one that it could move to.
+fn fallback_of(join: Handover, joins: [Handover], step: Int) -> Int? {
+  lost = try wanted_by(join, step)
+  if first_place(join, joins, step) == lost { return none }
+
+  shared = multiples_near(join.at, join.shared.start, join.shared.end, step)
+  multiple = try shared.first_where(at => (at < join.at) != (lost < join.at))
+  keeps_its_order = joins.all(other => {
+    other == join
+      or (first_place(other, joins, step) - multiple).sign() == (other.at - join.at).sign()
+  })
+
+  if keeps_its_order { multiple } else { none }
+}
+
+// Where NOTES.md sends it, which allows for its spans and for the other joins.
+fn settled(join: Handover, joins: [Handover], step: Int) -> Int {
+  won_by(join, joins, other => fallback_of(other, joins, step)) else first_place(join, joins, step)
 }
 
 fn joins_in(answer: Salvaged) -> List<Handover> { answer.handovers + answer.cuts }
@@ -58,9 +83,9 @@ fn Puzzle.check(self, goal: Goal) {
   expect answer == with_joins_moved(plain, join => settled(join, joins_in(plain), @step))
   expect @has_sound_portions(answer)
 
-  // The ticket's rule gives way only where it would spoil a portion.
-  by_ticket = with_joins_moved(plain, join => rounded(join, @step))
-  if @has_sound_portions(by_ticket) { expect answer == by_ticket }
+  // Plain rounding gives way only where it would spoil a portion.
+  by_rounding = with_joins_moved(plain, join => rounded(join, @step))
+  if @has_sound_portions(by_rounding) { expect answer == by_rounding }
 
   Salvaged { picks, handovers, cost, irreplaceable, .. } = answer
   expect solve(@spans, @target, @overlap, goal, @step)
@@ -119,7 +144,7 @@ test "the random puzzles include each way in which a join can miss its nearest m
     for join in joins {
       if wanted_by(join, step) is some(multiple) {
         if multiple != rounded(join, step) { later_ties += 1 }
-        if multiple != settled(join, joins, step) { outranked += 1 }
+        if multiple != first_place(join, joins, step) { outranked += 1 }
       } else {
         unshared += 1
       }
@@ -127,6 +152,44 @@ test "the random puzzles include each way in which a join can miss its nearest m
   }
 
   expect unshared >= 20 and later_ties >= 20 and outranked >= 20
+}
+
+// A chain that needs all its spans, with joins that come in clusters. Each shares at least a step,
+// so that two of them can have the same second choice.
+fn clustered_puzzle(edit rng: random.Rng) -> Puzzle {
+  step = 3 + rng.below(8)
+  overlap = step + rng.below(step + 1)
+
+  var spans = List<Span>(), start = -30
+  for i in 0..12 {
+    next = start + 1 + rng.below(if i % 2 == 0 { 2 * step } else { 2 })
+    spans.push(Span { start, end: next + overlap, cost: 1 })
+    start = next
+  }
+
+  Puzzle { spans, target: Range { start: -30, end: start + overlap }, overlap, step }
+}
+
+test "it agrees with the model on clusters of joins" (seed: u32) {
+  var rng = random.new(seed)
+  for _ in 0..3 { clustered_puzzle(edit rng).check(:cheapest) }
+}
+
+test "the clusters include each way in which a second choice can end" {
+  var rng = random.new(1), barred = 0, won = 0, lost = 0
+  for _ in 0..200 {
+    Puzzle { spans, target, overlap, step } = clustered_puzzle(edit rng)
+    joins = joins_in(salvage(spans, target, overlap))
+    for join in joins.filter(join => first_place(join, joins, step) % step != 0) {
+      match fallback_of(join, joins, step) {
+        none => barred += 1
+        some(multiple) if multiple == settled(join, joins, step) => won += 1
+        some(_) => lost += 1
+      }
+    }
+  }
+
+  expect barred >= 20 and won >= 20 and lost >= 20
 }
 
 test "no join is left off the step if it alone could be moved onto it" (seed: u32, goal: Goal) {
