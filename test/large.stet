@@ -61,6 +61,13 @@ fn half(i: Int) -> Span {
   Span { start: 5 * i, end: 5 * (i + count + 1), cost: count - i }
 }
 
+// With an overlap of 20, their joins come in pairs, at a multiple of 10 and just after it.
+fn twin(i: Int) -> Span {
+  Span { start: twin_start(i), end: twin_start(i + 1) + 20, cost: 1 }
+}
+
+fn twin_start(i: Int) -> Int { 20 * (i / 2) + i % 2 }
+
 // These start together, and only the dearest reaches the end, so every other route is dropped while
 // many are open. The costs are scattered, to keep the heap's order apart from the pieces'.
 fn dead_end(i: Int) -> Span {
@@ -107,10 +114,23 @@ fn main() {
     cover.picks.size == count and cover.handovers.all(handover => handover.at % 4 == 0)
   }, step: 4)
 
+  check("all the handovers crowd around two multiples", 5 * count, half, outcome => {
+    :covered(cover) = outcome else return false
+    cover.picks.size == count and cover.handovers.count(join => join.at % (4 * count) == 0) == 2
+  }, step: 4 * count)
+
+  check("every other handover takes its second choice", 20, twin, outcome => {
+    :covered(cover) = outcome else return false
+    cover.picks.size == count - 2 and cover.handovers.all(handover => handover.at % 10 == 0)
+  }, step: 10)
+
   all_needed = Totals { picks: count, cuts: 0, gaps: 0, cost: 3 * count, irreplaceable: count }
   check_salvage("every join is a cut", 3, link, Totals { ..all_needed, cuts: count - 1 })
   check_salvage("a step moves every cut", 3, link, Totals { ..all_needed, cuts: count - 1 }, 4)
   check_salvage("a gap follows every span", 3, island, Totals { ..all_needed, gaps: count })
+
+  crowd = Totals { ..all_needed, cost: count * (count + 1) / 2 }
+  check_salvage("all the joins crowd around two multiples", 5 * count, half, crowd, 4 * count)
 
   shingles = Totals { picks: 1000, cuts: 999, gaps: 0, cost: 3000, irreplaceable: 1000 }
   check_salvage("each cut passes many spans", 20_000, shingle, shingles)
