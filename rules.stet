@@ -321,6 +321,16 @@ pub spec fn is_nearest_multiple(at: Int, shared: Range, step: Int) -> Bool {
     }
 }
 
+// `at` is in `shared` or at its end, and is the next multiple on the other side of the middle from
+// the nearest.
+pub spec fn is_opposite_multiple(at: Int, shared: Range, step: Int) -> Bool {
+  middle = middle_of(shared)
+  shared.start <= at <= shared.end
+    and is_multiple(at, step)
+    and ((at < middle < at + step and is_nearest_multiple(at + step, shared, step))
+      or (at - step < middle < at and is_nearest_multiple(at - step, shared, step)))
+}
+
 // What the pick at `next` shares with the one before it, if their portions meet.
 pub spec fn shared_before(next: Int, picks: [Pick], spans: [Span]) -> Range? {
   if not (0 < next < picks.size) { return none }
@@ -331,32 +341,82 @@ pub spec fn shared_before(next: Int, picks: [Pick], spans: [Span]) -> Range? {
   shared_by(spans[from.span], spans[to.span])
 }
 
-// `at` is a join's nearest multiple, and neither of the joins beside it has a better right to that.
-// The nearer one has, or the later of two that are equally near.
-pub spec fn has_right_to(at: Int, shared: Range, before: Range?, after: Range?, step: Int) -> Bool {
-  is_nearest_multiple(at, shared, step)
-    and (if before is some(other) and is_nearest_multiple(at, other, step) {
-      distance_from_middle(at, shared) <= distance_from_middle(at, other)
+// The terms below name a join by the pick that it leads to, which is its place in this list.
+pub spec fn stretches_of(picks: [Pick], spans: [Span]) -> [Range?] {
+  range_list(0, picks.size).map(next => shared_before(next, picks, spans))
+}
+
+pub spec fn shared_at(join: Int, stretches: [Range?]) -> Range? {
+  if 0 <= join < stretches.size { stretches[join] } else { none }
+}
+
+// The join's middle is nearer to `at` than its rival's, or it's the later of two equally near.
+pub spec fn outranks(join: Int, rival: Int, at: Int, stretches: [Range?]) -> Bool {
+  own = shared_at(join, stretches) else return false
+  other = shared_at(rival, stretches) else return false
+  lead = distance_from_middle(at, other) - distance_from_middle(at, own)
+  lead > 0 or (lead == 0 and join > rival)
+}
+
+pub spec fn is_first_choice(at: Int, join: Int, stretches: [Range?], step: Int) -> Bool {
+  shared_at(join, stretches) is some(shared) and is_nearest_multiple(at, shared, step)
+}
+
+pub spec fn wins_first_choice(at: Int, join: Int, stretches: [Range?], step: Int) -> Bool {
+  is_first_choice(at, join, stretches, step)
+    and (if is_first_choice(at, join - 1, stretches, step) {
+      outranks(join, join - 1, at, stretches)
     })
-    and if after is some(other) and is_nearest_multiple(at, other, step) {
-      distance_from_middle(at, shared) < distance_from_middle(at, other)
+    and if is_first_choice(at, join + 1, stretches, step) {
+      outranks(join, join + 1, at, stretches)
     }
 }
 
-// A join is at the multiple that it has a right to, or in the middle if there's none.
-pub spec fn is_placed(at: Int, shared: Range, before: Range?, after: Range?, step: Int) -> Bool {
-  has_right_to(at, shared, before, after, step)
-    or (at == middle_of(shared) and every other in shared.start..shared.end + 1 {
-      not has_right_to(other, shared, before, after, step)
+// Before any second choices, a join is at the first choice that it wins, or else in its middle.
+pub spec fn is_first_position(at: Int, join: Int, stretches: [Range?], step: Int) -> Bool {
+  shared = shared_at(join, stretches) else return false
+  wins_first_choice(at, join, stretches, step)
+    or (at == middle_of(shared) and wins_no_first_choice(join, stretches, step))
+}
+
+pub spec fn wins_no_first_choice(join: Int, stretches: [Range?], step: Int) -> Bool {
+  every at: Int { not wins_first_choice(at, join, stretches, step) }
+}
+
+// The join lost its nearest multiple, and the opposite one lies strictly between its neighbors.
+pub spec fn is_second_choice(at: Int, join: Int, stretches: [Range?], step: Int) -> Bool {
+  shared = shared_at(join, stretches) else return false
+  wins_no_first_choice(join, stretches, step)
+    and is_opposite_multiple(at, shared, step)
+    and (every before: Int {
+      if is_first_position(before, join - 1, stretches, step) { before < at }
     })
+    and every after: Int {
+      if is_first_position(after, join + 1, stretches, step) { at < after }
+    }
+}
+
+pub spec fn wins_second_choice(at: Int, join: Int, stretches: [Range?], step: Int) -> Bool {
+  is_second_choice(at, join, stretches, step)
+    and (if is_second_choice(at, join - 1, stretches, step) {
+      outranks(join, join - 1, at, stretches)
+    })
+    and if is_second_choice(at, join + 1, stretches, step) {
+      outranks(join, join + 1, at, stretches)
+    }
+}
+
+// A join leaves its first position exactly if it wins a second choice.
+pub spec fn is_placed(at: Int, join: Int, stretches: [Range?], step: Int) -> Bool {
+  wins_second_choice(at, join, stretches, step)
+    or (is_first_position(at, join, stretches, step)
+      and every other: Int { not wins_second_choice(other, join, stretches, step) })
 }
 
 pub spec fn are_joins_placed(picks: [Pick], spans: [Span], step: Int) -> Bool {
   every next in 1..picks.size {
-    if shared_before(next, picks, spans) is some(shared) {
-      before = shared_before(next - 1, picks, spans)
-      after = shared_before(next + 1, picks, spans)
-      is_placed(picks[next].portion.start, shared, before, after, step)
+    if shared_before(next, picks, spans) is not none {
+      is_placed(picks[next].portion.start, next, stretches_of(picks, spans), step)
     }
   }
 }

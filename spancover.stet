@@ -282,6 +282,7 @@ fn best_salvage(problem: Problem, obstacles: [Obstacle], goal: Goal, step: Int) 
   claim rules.are_the_gaps(result.gaps, spans, target)
   claim rules.is_increasing(result.irreplaceable)
   claim rules.are_joins_placed(result.picks, spans, step)
+  claim rules.has_no_needless_miss(result.picks, spans, step)
   claim every join in rules.joins_of(result.picks, spans) { rules.is_midway_or_on_step(join, step) }
   claim if rules.are_on_step(spans, step) {
     every join in rules.joins_of(result.picks, spans) { rules.is_multiple(join.at, step) }

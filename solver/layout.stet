@@ -2,9 +2,11 @@
 part proofs/placing
 
 import ../rules {
-  are_joins_placed, are_on_step, cost_of, cuts_of, handovers_of, has_right_to, is_midway_or_on_step,
-  is_multiple, is_nearest_multiple, is_placed, is_salvage, join_of, joins_of, middle_of, score_of,
-  shared_before,
+  are_joins_placed, are_on_step, cost_of, could_meet_at, cuts_of, handovers_of,
+  has_no_needless_miss, is_first_choice, is_first_position, is_midway_or_on_step, is_multiple,
+  is_nearest_multiple, is_opposite_multiple, is_placed, is_salvage, is_second_choice, join_of,
+  joins_of, middle_of, outranks, score_of, shared_at, shared_before, stretches_of,
+  wins_first_choice, wins_no_first_choice, wins_second_choice,
 }
 import ../spancover { Handover, Pick, Range }
 import ./multiples { nearest_multiple, opposite_multiple }
@@ -25,6 +27,7 @@ pub fn lay_out(chain: [Piece], problem: Problem, step: Int) -> Layout {
   claim result.cuts == cuts_of(result.picks, spans, overlap)
   claim every join in joins_of(result.picks, spans) { is_midway_or_on_step(join, step) }
   claim are_joins_placed(result.picks, spans, step)
+  claim has_no_needless_miss(result.picks, spans, step)
   claim if are_on_step(spans, step) {
     every join in joins_of(result.picks, spans) { is_multiple(join.at, step) }
   }
@@ -33,6 +36,7 @@ pub fn lay_out(chain: [Piece], problem: Problem, step: Int) -> Layout {
 
   picks = picks_along(chain, step)
   proof picks_are_a_salvage(picks, chain, problem, step)
+  proof picks_miss_no_free_multiple(picks, chain, problem, step)
 
   var handovers = List<Handover>(), cuts = List<Handover>()
   for next in 1..chain.size {
@@ -92,6 +96,9 @@ fn position_of_join(next: Size, chain: [Piece], step: Int) -> Int? {
 
 fn first_choice(next: Int, chain: [Piece], step: Int) -> Int? {
   proved require step >= 1
+  claim every at: Int {
+    (result == at) == is_first_choice(at, next, stretches_along(chain), step)
+  }
 
   join = try join_before(next, chain)
   nearest_multiple(join.at, join.shared, step)
@@ -99,6 +106,9 @@ fn first_choice(next: Int, chain: [Piece], step: Int) -> Int? {
 
 fn first_choice_won(next: Int, chain: [Piece], step: Int) -> Int? {
   proved require is_rising(chain) and step >= 1
+  claim every at: Int {
+    (result == at) == wins_first_choice(at, next, stretches_along(chain), step)
+  }
 
   choice_won(next, chain, other => first_choice(other, chain, step))
 }
@@ -106,6 +116,11 @@ fn first_choice_won(next: Int, chain: [Piece], step: Int) -> Int? {
 // Where the join is once the first choices are settled.
 fn first_position(next: Int, chain: [Piece], step: Int) -> Int? {
   proved require is_rising(chain) and step >= 1
+  claim every at: Int {
+    (result == at) == is_first_position(at, next, stretches_along(chain), step)
+  }
+
+  claim if result is some(at) { is_first_position(at, next, stretches_along(chain), step) }
 
   join = try join_before(next, chain)
   first_choice_won(next, chain, step) else join.at
@@ -115,6 +130,9 @@ fn first_position(next: Int, chain: [Piece], step: Int) -> Int? {
 // the way.
 fn second_choice(next: Int, chain: [Piece], step: Int) -> Int? {
   proved require is_rising(chain) and step >= 1
+  claim every at: Int {
+    (result == at) == is_second_choice(at, next, stretches_along(chain), step)
+  }
 
   join = try join_before(next, chain)
   nearest = try first_choice(next, chain, step)
@@ -128,6 +146,9 @@ fn second_choice(next: Int, chain: [Piece], step: Int) -> Int? {
 
 fn second_choice_won(next: Int, chain: [Piece], step: Int) -> Int? {
   proved require is_rising(chain) and step >= 1
+  claim every at: Int {
+    (result == at) == wins_second_choice(at, next, stretches_along(chain), step)
+  }
 
   choice_won(next, chain, other => second_choice(other, chain, step))
 }

@@ -1,5 +1,5 @@
 // Finds the multiples of the step that a join could move to.
-import ../rules { is_multiple, is_nearest_multiple, middle_of }
+import ../rules { is_multiple, is_nearest_multiple, is_opposite_multiple, middle_of }
 import ../spancover { Range }
 
 // Returns the multiple of `step` that's nearest to `middle`, of those in `shared` or at its end. Of
@@ -24,6 +24,10 @@ pub fn nearest_multiple(middle: Int, shared: Range, step: Int) -> Int? {
 // Returns the next multiple on the other side of `middle` from `nearest`, if that's in `shared` or
 // at its end.
 pub fn opposite_multiple(nearest: Int, middle: Int, shared: Range, step: Int) -> Int? {
+  proved require middle == middle_of(shared) and is_nearest_multiple(nearest, shared, step)
+  proved require nearest != middle
+  claim every at: Int { (result == at) == is_opposite_multiple(at, shared, step) }
+
   opposite = if middle < nearest { i128(nearest) - step } else { i128(nearest) + step }
   if shared.start <= opposite <= shared.end { Int(opposite) } else { none }
 }

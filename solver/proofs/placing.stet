@@ -1,4 +1,4 @@
-// Why the joins stay in order, wherever the step moves them.
+// Why the joins stay in order wherever the step moves them, and none misses a free multiple.
 part of layout
 
 spec fn is_rising(chain: [Piece]) -> Bool {
@@ -13,17 +13,69 @@ spec fn shared_along(next: Int, chain: [Piece]) -> Range? {
   Range { start: chain[next].start, end: chain[next - 1].end }
 }
 
+spec fn stretches_along(chain: [Piece]) -> [Range?] {
+  claim result.size == chain.size
+  claim every next: Int { shared_at(next, result) == shared_along(next, chain) }
+
+  range_list(0, chain.size).map(next => shared_along(next, chain))
+}
+
 spec fn is_placed_along(at: Int, next: Int, chain: [Piece], step: Int) -> Bool {
-  shared = shared_along(next, chain) else return false
-  is_placed(at, shared, shared_along(next - 1, chain), shared_along(next + 1, chain), step)
+  is_placed(at, next, stretches_along(chain), step)
+}
+
+// Each of a join's choices is the first multiple on its side of the middle.
+proof fn passes_no_multiple(multiple: Int, at: Int, next: Int, chain: [Piece], step: Int) {
+  require is_placed_along(at, next, chain, step), is_multiple(multiple, step)
+  claim shared_along(next, chain) is some(shared)
+    and (if middle_of(shared) <= multiple { at <= multiple })
+    and if multiple <= middle_of(shared) { multiple <= at }
+}
+
+proof fn stays_in_its_stretch(at: Int, next: Int, chain: [Piece], step: Int) {
+  require is_placed_along(at, next, chain, step)
+  claim shared_along(next, chain) is some(shared) and shared.start <= at <= shared.end
 }
 
 // A join can only reach its neighbor by way of a multiple that both are nearest to, and just one of
-// them has a right to that.
+// them wins that.
+proof fn first_positions_are_in_order(next: Int, chain: [Piece], step: Int) {
+  spec stretches = stretches_along(chain)
+
+  require is_rising(chain)
+
+  claim every first: Int {
+    every second: Int {
+      if is_first_position(first, next, stretches, step)
+          and is_first_position(second, next + 1, stretches, step) {
+        first < second
+      }
+    }
+  }
+}
+
+// A second choice stops short of a neighbor's first position. If both move, neither passes the
+// other's multiple, and just one wins a multiple that both chose.
 proof fn joins_stay_in_order(first: Int, second: Int, next: Int, chain: [Piece], step: Int) {
   require is_rising(chain)
   require is_placed_along(first, next, chain, step), is_placed_along(second, next + 1, chain, step)
   claim first < second
+
+  stretches = stretches_along(chain)
+  first_positions_are_in_order(next, chain, step)
+  if wins_second_choice(first, next, stretches, step) {
+    if wins_second_choice(second, next + 1, stretches, step) {
+      later = shared_along(next + 1, chain) else return
+      prove is_first_position(middle_of(later), next + 1, stretches, step)
+      prove first < middle_of(later)
+      passes_no_multiple(first, second, next + 1, chain, step)
+      prove first != second
+    } else {
+      prove is_first_position(second, next + 1, stretches, step)
+    }
+  } else {
+    prove is_first_position(first, next, stretches, step)
+  }
 }
 
 // A portion's end is where the join before `next` is placed, or at `edge` if there's no such join.
@@ -59,6 +111,19 @@ proof fn picks_are_a_salvage(picks: [Pick], chain: [Piece], problem: Problem, st
   claim are_joins_placed(picks, spans, step)
   claim cost_of(picks, spans) == chain.sum(piece => piece.cost)
 
+  prove every i, pick in picks {
+    chain[i].start <= pick.portion.start <= chain[i].end
+      and chain[i].start <= pick.portion.end <= chain[i].end
+  } by {
+    if shared_along(i, chain) is not none {
+      stays_in_its_stretch(pick.portion.start, i, chain, step)
+    }
+
+    if shared_along(i + 1, chain) is not none {
+      stays_in_its_stretch(pick.portion.end, i + 1, chain, step)
+    }
+  }
+
   prove every i, pick in picks { pick.portion.start < pick.portion.end } by {
     if shared_along(i, chain) is not none and shared_along(i + 1, chain) is not none {
       joins_stay_in_order(pick.portion.start, pick.portion.end, i, chain, step)
@@ -68,6 +133,118 @@ proof fn picks_are_a_salvage(picks: [Pick], chain: [Piece], problem: Problem, st
   prove every next in 0..chain.size + 1 {
     shared_before(next, picks, spans) == shared_along(next, chain)
   }
+
+  prove stretches_of(picks, spans) == stretches_along(chain)
+}
+
+proof fn picks_miss_no_free_multiple(picks: [Pick], chain: [Piece], problem: Problem, step: Int) {
+  require is_chain(chain, problem), are_picks_along(picks, chain, step)
+  claim has_no_needless_miss(picks, problem.spans, step)
+
+  prove every next in 1..picks.size {
+    every free: Int {
+      if is_multiple(free, step)
+          and could_meet_at(free, picks[next - 1], picks[next], problem.spans) {
+        is_multiple(picks[next].portion.start, step)
+      }
+    }
+  } by {
+    room = Range { start: picks[next - 1].portion.start, end: picks[next].portion.end }
+    takes_a_free_multiple(free, room, picks[next].portion.start, next, chain, step)
+  }
+}
+
+// The join's spans share this multiple, and it's strictly inside `room`, which is the two portions
+// that meet at the join.
+spec fn is_free(multiple: Int, room: Range, next: Int, chain: [Piece], step: Int) -> Bool {
+  shared = shared_along(next, chain) else return false
+  is_multiple(multiple, step)
+    and shared.start <= multiple <= shared.end
+    and room.start < multiple < room.end
+    and is_bound(room.start, next - 1, chain[next - 1].start, chain, step)
+    and is_bound(room.end, next + 1, chain[next].end, chain, step)
+}
+
+// If any multiple is free, so is the first on that side of the middle, which is one of the join's
+// two choices. A neighbor that outranked the join for it would have won it, and be there now.
+proof fn takes_a_free_multiple(
+  free: Int,
+  room: Range,
+  at: Int,
+  next: Int,
+  chain: [Piece],
+  step: Int,
+) {
+  require is_rising(chain), is_placed_along(at, next, chain, step)
+  require is_free(free, room, next, chain, step)
+  claim is_multiple(at, step)
+
+  if is_multiple(at, step) { return }
+  shared = shared_along(next, chain) else return
+  stretches = stretches_along(chain)
+  prove at == middle_of(shared) and wins_no_first_choice(next, stretches, step)
+  choice = choice_toward(free, shared, step)
+  if shared_along(next - 1, chain) is some(earlier) {
+    joins_stay_in_order(room.start, at, next - 1, chain, step)
+    passes_no_multiple(choice, room.start, next - 1, chain, step)
+    prove room.start < choice and middle_of(earlier) < choice
+    stays_with_what_it_wins(choice, room.start, next - 1, chain, step)
+    prove every before: Int {
+      if is_first_position(before, next - 1, stretches, step) { before < choice }
+    }
+
+    prove if is_first_choice(choice, next - 1, stretches, step) {
+      outranks(next, next - 1, choice, stretches)
+    }
+
+    prove if is_second_choice(choice, next - 1, stretches, step) {
+      outranks(next, next - 1, choice, stretches)
+    }
+  }
+
+  if shared_along(next + 1, chain) is some(later) {
+    joins_stay_in_order(at, room.end, next, chain, step)
+    passes_no_multiple(choice, room.end, next + 1, chain, step)
+    prove choice < room.end and choice < middle_of(later)
+    stays_with_what_it_wins(choice, room.end, next + 1, chain, step)
+    prove every after: Int {
+      if is_first_position(after, next + 1, stretches, step) { choice < after }
+    }
+
+    prove if is_first_choice(choice, next + 1, stretches, step) {
+      outranks(next, next + 1, choice, stretches)
+    }
+
+    prove if is_second_choice(choice, next + 1, stretches, step) {
+      outranks(next, next + 1, choice, stretches)
+    }
+  }
+
+  prove not wins_first_choice(choice, next, stretches, step)
+  prove is_second_choice(choice, next, stretches, step)
+  prove wins_second_choice(choice, next, stretches, step)
+}
+
+// The first multiple on the way from the middle to `multiple`.
+spec fn choice_toward(multiple: Int, shared: Range, step: Int) -> Int {
+  require is_multiple(multiple, step), not is_multiple(middle_of(shared), step)
+  require shared.start <= multiple <= shared.end
+  claim is_multiple(result, step)
+  claim multiple <= result < middle_of(shared) or middle_of(shared) < result <= multiple
+  claim is_nearest_multiple(result, shared, step) or is_opposite_multiple(result, shared, step)
+
+  middle = middle_of(shared)
+  below = middle - middle.floor_mod(step)
+  if multiple < middle { below } else { below + step }
+}
+
+proof fn stays_with_what_it_wins(choice: Int, at: Int, next: Int, chain: [Piece], step: Int) {
+  spec stretches = stretches_along(chain)
+
+  require is_placed_along(at, next, chain, step), at != choice
+
+  claim not wins_first_choice(choice, next, stretches, step)
+  claim not wins_second_choice(choice, next, stretches, step)
 }
 
 proof fn moves_only_to_a_multiple(join: Handover, next: Int, chain: [Piece], step: Int) {
@@ -94,13 +271,7 @@ proof fn whole_steps_need_no_yielding(
   nearest = nearest_when_whole(shared, step)
   if shared_along(next - 1, chain) is some(before) { a_step_apart(before, shared, step) }
   if shared_along(next + 1, chain) is some(after) { a_step_apart(shared, after, step) }
-  prove has_right_to(
-    nearest,
-    shared,
-    shared_along(next - 1, chain),
-    shared_along(next + 1, chain),
-    step,
-  )
+  prove wins_first_choice(nearest, next, stretches_along(chain), step)
 }
 
 spec fn is_whole(shared: Range, step: Int) -> Bool {
