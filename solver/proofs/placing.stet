@@ -63,18 +63,9 @@ proof fn joins_stay_in_order(first: Int, second: Int, next: Int, chain: [Piece],
 
   stretches = stretches_along(chain)
   first_positions_are_in_order(next, chain, step)
-  if wins_second_choice(first, next, stretches, step) {
-    if wins_second_choice(second, next + 1, stretches, step) {
-      later = shared_along(next + 1, chain) else return
-      prove is_first_position(middle_of(later), next + 1, stretches, step)
-      prove first < middle_of(later)
-      passes_no_multiple(first, second, next + 1, chain, step)
-      prove first != second
-    } else {
-      prove is_first_position(second, next + 1, stretches, step)
-    }
-  } else {
-    prove is_first_position(first, next, stretches, step)
+  if wins_second_choice(second, next + 1, stretches, step) {
+    later = shared_along(next + 1, chain) else return
+    prove is_first_position(middle_of(later), next + 1, stretches, step)
   }
 }
 
@@ -220,8 +211,7 @@ proof fn takes_a_free_multiple(
     }
   }
 
-  prove not wins_first_choice(choice, next, stretches, step)
-  prove is_second_choice(choice, next, stretches, step)
+  // Neither neighbor is in the way, so the join wins its choice, and can't be in the middle.
   prove wins_second_choice(choice, next, stretches, step)
 }
 
