@@ -135,12 +135,21 @@ step 40: [0..5000, 5000..10000]
   takes the earlier, unless only the later is shared.
 - The step plays no part in choosing, so nothing else in the answer changes. The target's ends and a
   gap's edges aren't joins, and stay where they are.
+- Two joins can't have the same multiple, since the pick between them would have no portion. The one
+  whose middle is nearer gets it, or the later of two that are equally near.
+- A join that loses its nearest multiple has a second choice: the next multiple on the other side of
+  its middle. Its spans have to share that, and it has to lie strictly between the joins on each
+  side, taken where they fall before any second choices. If two joins could move to the same second
+  choice, the nearer or else the later gets that too. With 0..54, 44..55 and 45..100, an overlap of
+  10 and a step of 5, the middles are 49 and 50, and the handovers are at 45 and 50.
 - If all your spans start and end on multiples, every join lands on one. If they don't, **a join may
   stay in the middle**, so look for any whose `at` isn't a multiple. It stays if:
   - its spans share no multiple, even at an end of `shared`, since one of them would get positions
     that it doesn't have
-  - another join gets the same multiple, since the pick between them would have no portion. The
-    nearest join gets it, or the later of two that are equally near.
+  - it gets neither of its two choices.
+- **A join that gets its nearest multiple never moves to make room,** even if that would put more
+  joins on the step. With 0..53, 41..60 and 42..100, an overlap of 12 and a step of 10, the
+  handovers are at 47 and 50, though 50 and 60 would do.
 
 ## Speed
 Both calls take O(n log n) time for n spans, however long the target is and however many gaps and
@@ -199,10 +208,13 @@ When `salvage` returns:
 - In a salvage that has cuts or gaps, which spans are irreplaceable is only tested.
 
 Of the step, in both calls:
-- A join moves from the middle of what its spans share to the nearest multiple that they share. Of
-  two that are equally near, it takes the earlier.
-- It stays in the middle instead in just two cases: its spans share no multiple, or the join beside
-  it wants the same one and is nearer to it. If they're equally near, the later join wins.
+- A join's first choice is the multiple nearest to its middle, of those that its spans share, or the
+  earlier of two that are equally near. It ends up there unless the join beside it has the same
+  first choice and is nearer to it. If they're equally near, the later join wins.
+- A join that loses its first choice gets its second exactly as [Giving a step](#giving-a-step)
+  says. Any other join is in the middle.
+- No join is left off the step if moving it alone to a multiple would keep every portion inside its
+  own span, and none empty.
 - With a step of 1, every join is in the middle.
 - If all the spans start and end on multiples, every join is on one. Otherwise some may not be.
 - The picked spans, the cost, the shared stretches, which joins are cuts, the gaps and the

@@ -123,8 +123,8 @@ InvalidInput is Shown {
 // covered by no spans. It takes O(n log n) time for n spans, however long the target is.
 //
 // `step` moves each handover from the middle of what its spans share to the nearest multiple there,
-// and plays no part in choosing. A handover stays in the middle if they share no multiple, or if
-// another handover is nearer to the same one.
+// and plays no part in choosing. A handover that loses that multiple to another tries the next one
+// on the other side of its middle. It stays in the middle if it gets neither.
 export fn solve(
   spans: [Span],
   target: Range,
