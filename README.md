@@ -39,7 +39,8 @@ covered and is salvaged instead.
 
 ## Which call to use
 - Use `solve` when only a full cover will do, as with a watch that can't be left empty. If there's
-  none, it picks nothing, and tells you what to go and find.
+  none, it picks nothing, and tells you what's in the way. What you go and find has to
+  [reach past that](#mending-an-obstacle), to make the overlap.
 - Use `salvage` when you have to make do with what there is, as with an event whose lost moments
   can't be found. It always picks, so look at its `gaps` and `cuts` to see what you're putting up
   with. If there's a full cover, it gives you the same one as `solve`.
@@ -71,6 +72,17 @@ Or it returns `:blocked(obstacles)`, from left to right. Any one of them prevent
 |-|-|
 | `:gap(range)` | No span has any of this part of the target, which runs to a span or the target's edge on both sides. |
 | `:short_handover(short)` | The span `to` starts after `from`, meets it and goes on past its end, but what they have `shared` is too short, and no span extends past both ends of it. It lies inside the target, and touches neither edge. |
+
+### Mending an obstacle
+**Finding just what was reported isn't enough,** since the new span needs its overlaps too. It has to
+reach `overlap` into what's on each side, though it needn't go past the target's edges:
+
+| To mend | Add a span that has at least | With an overlap of 5 |
+|-|-|-|
+| A gap | From `range.start - overlap` to `range.end + overlap` | The gap 60..80 takes 55..85 |
+| A short handover | From `shared.end - overlap` to `shared.start + overlap` | One that shares 28..30 takes 25..33 |
+
+If you add just 60..80, you're blocked again, by short handovers at 60 and 80.
 
 ## salvage
 `salvage(spans, target, overlap, goal = :cheapest, step = 1)`
@@ -188,9 +200,7 @@ When it returns `:blocked`:
 - None is left out. Every position that no span has is in a listed gap, and every short handover is
   listed, by one of the pairs of spans that share that stretch.
 - They go from left to right, and no stretch is listed twice.
-- If you mend them all, you get a cover. To mend one, add a span that runs across it and reaches
-  `overlap` into what's on each side, though it needn't go past the target's edges. With an overlap
-  of 5, the span 55..85 mends the gap 60..80, and 25..33 mends a short handover that shares 28..30.
+- If you mend them all, as [Mending an obstacle](#mending-an-obstacle) says, you get a cover.
 - You can't ignore any. A gap still blocks you if you add nothing in it. So does a short handover,
   if you add no span that extends past both its ends.
 

@@ -77,7 +77,8 @@ pub data Pick { span: Size, portion: Range }
 // `shared`, which is all that the two have in common, unless a step moves it to a multiple.
 pub data Handover { from: Size, to: Size, at: Whole, shared: Range }
 
-// Something that's enough by itself to prevent a cover.
+// Something that's enough by itself to prevent a cover. A span that mends it has to run across it,
+// and reach the required overlap into what's on each side, or as far as the target's edge.
 pub type Obstacle =
   // No span has any of this part of the target, which runs to a span or the target's edge on both
   // sides.

@@ -76,6 +76,23 @@ test "every obstacle is reported, from left to right" {
   ])
 }
 
+test "a span that mends a gap has to reach the overlap past both its ends" {
+  spans = [span(0, 60), span(80, 100)]
+  expect solve(spans, event, 5) == :blocked([:gap(range(60, 80))])
+  expect solve(spans + [span(60, 80)], event, 5) == :blocked([
+    :short_handover(ShortHandover { from: 0, to: 2, shared: range(60, 60) }),
+    :short_handover(ShortHandover { from: 2, to: 1, shared: range(80, 80) }),
+  ])
+
+  mended = spans[..] + [span(55, 85)]
+  picks = [
+    Pick { span: 0, portion: range(0, 57) },
+    Pick { span: 2, portion: range(57, 82) },
+    Pick { span: 1, portion: range(82, 100) },
+  ]
+  expect cover_of(mended, event, 5).picks == picks and salvage(mended, event, 5).picks == picks
+}
+
 test "gaps can be mended beside a span that's shorter than the overlap" {
   spans = [span(0, 40), span(50, 52), span(60, 100)]
   expect solve(spans, event, 5) == :blocked([:gap(range(40, 50)), :gap(range(52, 60))])
