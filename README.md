@@ -163,10 +163,31 @@ step 40: [0..5000, 5000..10000]
   joins on the step. With 0..53, 41..60 and 42..100, an overlap of 12 and a step of 10, the
   handovers are at 47 and 50, though 50 and 60 would do.
 
-## Speed
-Both calls take O(n log n) time for n spans, however long the target is and however many gaps and
-cuts it has. On a million spans, each took about a second or less in most shapes, and under 300 MB.
-In the slowest shapes found, `solve` took 2 seconds and `salvage` took 4.5. JavaScript is slower.
+## Speed and memory
+Both calls take O(n log n) time for n spans, however long the target is, however many gaps and cuts
+it has, and however many joins crowd together.
+
+**Called from Stet,** in a native build, a million spans took about a second or less in most shapes,
+and up to about 300 MB. In the slowest shapes found, `solve` took 2 seconds and `salvage` took 4.5.
+
+**A caller in another language can need several times that memory.** Each row below is one `salvage`
+of a million spans, 10i..10i+12 at 3 each, over 0..10,000,000 with an overlap of 3. Every span is
+picked and every join is a cut, which took the most memory of the shapes tried. The memory is the
+whole process's peak, counting the caller's own list, with a release on x86-64 Linux.
+
+| Caller | `--lib` | Memory | Seconds |
+|-|-|-:|-:|
+| C, Rust | `c`, `rust` | 300 MB | 0.3 |
+| Go | `go` | 460 MB | 0.6 |
+| Python 3.11 | `python` | 890 MB | 3.2 |
+| JavaScript, in node 22 | `wasm` | 680 MB | 0.9 |
+| JavaScript, in node 22 | `js` | 1,020 MB | 1.9 |
+
+**For large inputs in JavaScript, use the `wasm` build,** which has the same calls as `js`.
+
+These are measurements and not limits, so leave room when you size a machine. In another trial, `js`
+took 1.3 GB and 9 seconds for a million spans, and a second call with four million ran node out of
+memory, where `wasm` managed eight million.
 
 ## From other languages
 Build it with `stet release spancover.stet --lib python -o DIR`, or another language in place of
@@ -247,4 +268,5 @@ yours, since it doesn't use a package's claims for those.
 - The code that copies values to and from another language. The scripts in test/ make both calls
   from Python, C, Rust, Go and JavaScript, built as `js` and as `wasm`. No test calls them from
   Swift or Kotlin.
-- The running time, which test/large.stet measures on a million spans.
+- The running time, which test/large.stet measures on a million spans. Memory, and the time from
+  other languages, were measured by hand.
