@@ -201,6 +201,19 @@ In JavaScript, a position or a cost arrives as a number if it's within ±(2^53 -
 if it isn't, so nothing is ever rounded. You can pass a bigint for any position, cost, overlap
 or step, and have to beyond that range.
 
+### Two slips that cost more than the call
+- **In C and C++, a goal that doesn't exist ends your whole process.** A number such as 40 compiles
+  in the goal's place, so it's enough to swap the goal and the step. Pass `spancover_Goal_cheapest`
+  or `spancover_Goal_fewest`, or make the call inside the header's `spancover_TRY`, which gives you
+  a status instead. In Python, JavaScript and Go only that call fails, if it compiles at all, and in
+  Rust it never compiles.
+- **In JavaScript, once a call has been cut off, every later call throws `Aborted`,** however small
+  it is, until you load the module afresh. A timeout from node's `vm` does that, in both `js` and
+  `wasm`. To limit a call's time, run it in a worker, and end the worker. In Python, calls still
+  work after a signal has interrupted one.
+
+Neither has been tried from Swift or Kotlin.
+
 ## What's proved
 For every input:
 - Each call always ends and never panics.
@@ -253,7 +266,7 @@ Of the step, in both calls:
 
 The claims are on the two calls and in proved.stet. Their terms are defined there and in rules.stet,
 and share no code with the solver. The proofs are about the Stet source, and assume that memory
-doesn't run out.
+doesn't run out. They don't cover [those two slips](#two-slips-that-cost-more-than-the-call).
 
 To rely on them, put a claim such as `claim never panics` or `claim terminates` on your own function
 that calls the package. Stet refuses that call under a `must not panic` or `must terminate` line of

@@ -113,6 +113,15 @@ static void both_calls_take_a_step(void) {
   assert(refused.failed.kind == spancover_InvalidInput_non_positive_step);
 }
 
+static void a_goal_that_does_not_exist_can_be_survived(void) {
+  spancover_Span spans[] = {{50, 100, 4}, {0, 60, 5}, {-10, 120, 20}};
+  if (spancover_TRY(NULL, solve(spans, 40)) == spancover_RETURNED) assert(!"it took the goal");
+
+  spancover_Cover cover = cover_of(solve(spans, spancover_Goal_cheapest));
+  assert(cover.cost.low == 9);
+  spancover_drop_Cover(&cover);
+}
+
 int main(void) {
   each_goal_gets_its_own_cover();
   a_cost_past_64_bits_is_exact();
@@ -120,4 +129,5 @@ int main(void) {
   a_refusal_names_its_span();
   each_goal_gets_its_own_salvage();
   both_calls_take_a_step();
+  a_goal_that_does_not_exist_can_be_survived();
 }

@@ -27,6 +27,11 @@ test("the fewest spans can be asked for", () => {
   assert.deepEqual(solve(spans, event, 5, "fewest").value.picks, [{ span: 2, portion: event }]);
 });
 
+test("a goal that doesn't exist fails only its call", () => {
+  assert.throws(() => solve(spans, event, 5, 40), InvalidArgument);
+  assert.equal(solve(spans, event, 5).value.cost, 9);
+});
+
 test("both kinds of obstacle arrive", () => {
   assert.deepEqual(solve([span(80, 100), span(28, 60), span(0, 30)], event, 5), {
     tag: "blocked",

@@ -62,6 +62,11 @@ class Solve(unittest.TestCase):
         with self.assertRaises(TypeError):
             solve([Span(0, 99.5, 1)], EVENT, 0)
 
+    def test_a_goal_that_does_not_exist_fails_only_its_call(self):
+        with self.assertRaises(TypeError):
+            solve(SPANS, EVENT, 5, 40)
+        self.assertEqual(salvage(SPANS, EVENT, 5).cost, 9)
+
     def test_threads_that_call_at_once_get_their_own_answers(self):
         def cost_of_chain(count):
             links = [Span(10 * i, 10 * i + 12, 3) for i in range(count)]
