@@ -1,4 +1,6 @@
 # Reviews
+The owner has decided all eight cases below. Case 2 is fixed, cases 1, 3, 5 and 6 are as intended,
+and README.md now warns of cases 4, 7 and 8.
 
 ## 2027-01-08, at 82931bf
 **No bug found.**

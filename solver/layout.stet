@@ -120,6 +120,7 @@ fn first_position(next: Int, chain: [Piece], step: Int) -> Int? {
     (result == at) == is_first_position(at, next, stretches_along(chain), step)
   }
 
+  // This follows, but the proof of `second_choice` needs it said of the result itself.
   claim if result is some(at) { is_first_position(at, next, stretches_along(chain), step) }
 
   join = try join_before(next, chain)
