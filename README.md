@@ -74,8 +74,8 @@ Or it returns `:blocked(obstacles)`, from left to right. Any one of them prevent
 | `:short_handover(short)` | The span `to` starts after `from`, meets it and goes on past its end, but what they have `shared` is too short, and no span extends past both ends of it. It lies inside the target, and touches neither edge. |
 
 ### Mending an obstacle
-**Finding just what was reported isn't enough,** since the new span needs its overlaps too. It has to
-reach `overlap` into what's on each side, though it needn't go past the target's edges:
+**Finding just what was reported isn't enough,** since the new span needs its overlaps too. It has
+to reach `overlap` into what's on each side, though it needn't go past the target's edges:
 
 | To mend | Add a span that has at least | With an overlap of 5 |
 |-|-|-|
