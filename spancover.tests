@@ -1,9 +1,6 @@
-const event = Range { start: 0, end: 100 }
+import ./tests/helpers { event, range, span }
 
-fn span(start: Int, end: Int, cost: Int = 1) -> Span { Span { start, end, cost } }
-
-fn range(start: Int, end: Int) -> Range { Range { start, end } }
-
+// Returns what `solve` gives with its default goal and step.
 fn cover_of(spans: [Span], target: Range, overlap: Int) -> Cover {
   :covered(cover) = solve(spans, target, overlap) else panic("expected a cover")
   cover

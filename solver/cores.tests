@@ -1,12 +1,10 @@
-import ../spancover { Span }
+import ../tests/helpers { event, spans_from }
 import ./obstacles { find_obstacles }
 import ./problem { Problem }
 
 // Returns the cores that these spans leave in 0..100, with an overlap of 10.
 fn cores_of(bounds: [(Int, Int)]) -> List<Text> {
-  target = Range { start: 0, end: 100 }
-  spans = bounds.map(((start, end)) => Span { start, end, cost: 1 })
-  find_cores(find_obstacles(Problem(spans, target, 10)), target).map(core => "{core}")
+  find_cores(find_obstacles(Problem(spans_from(bounds), event, 10)), event).map(core => "{core}")
 }
 
 test "a target that can be covered is one core" {

@@ -1,10 +1,9 @@
-import ../spancover { Span }
+import ../tests/helpers { event, range, spans_from }
 
 // Returns the spans that these cores of 0..100 need, with an overlap of 10.
 fn needed_by(cores: [(Int, Int)], bounds: [(Int, Int)]) -> List<Size> {
-  spans = bounds.map(((start, end)) => Span { start, end, cost: 1 })
-  problem = Problem(spans, Range { start: 0, end: 100 }, 10)
-  find_irreplaceable(problem, cores.map(((start, end)) => Range { start, end }))
+  problem = Problem(spans_from(bounds), event, 10)
+  find_irreplaceable(problem, cores.map(((start, end)) => range(start, end)))
 }
 
 test "a span needs only to reach the end of its core" {

@@ -1,9 +1,8 @@
-import ../spancover { Span }
+import ../tests/helpers { event, spans_from }
 
 // Lays out all of these spans over 0..100.
 fn layout_of(bounds: [(Int, Int)], overlap: Int, step: Int = 1) -> Layout {
-  spans = bounds.map(((start, end)) => Span { start, end, cost: 1 })
-  problem = Problem(spans, Range { start: 0, end: 100 }, overlap)
+  problem = Problem(spans_from(bounds), event, overlap)
   lay_out(problem.pieces, problem, step)
 }
 

@@ -1,4 +1,4 @@
-fn range(start: Int, end: Int) -> Range { Range { start, end } }
+import ../tests/helpers { range }
 
 test "multiples are counted from 0 in both directions, and a tie goes to the earlier" {
   wide = range(-100, 100)

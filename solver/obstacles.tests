@@ -1,10 +1,8 @@
-import ../spancover { Span }
+import ../tests/helpers { event, spans_from }
 
 // Describes what keeps these spans from covering 0..100.
 fn report(bounds: [(Int, Int)], overlap: Int) -> List<Text> {
-  target = Range { start: 0, end: 100 }
-  spans = bounds.map(((start, end)) => Span { start, end, cost: 1 })
-  find_obstacles(Problem(spans, target, overlap)).map(obstacle => "{obstacle}")
+  find_obstacles(Problem(spans_from(bounds), event, overlap)).map(obstacle => "{obstacle}")
 }
 
 test "gaps are found at the start, in the middle and at the end" {

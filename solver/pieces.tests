@@ -1,6 +1,7 @@
+import ../tests/helpers { range, spans_from }
+
 fn cut(bounds: [(Int, Int)]) -> List<(Int, Int, Int)> {
-  spans = bounds.map(((start, end)) => Span { start, end, cost: 1 })
-  pieces = pieces_in(spans, Range { start: 0, end: 10 })
+  pieces = pieces_in(spans_from(bounds), range(0, 10))
   pieces.map(piece => (Int(piece.span), piece.start, piece.end))
 }
 

@@ -1,10 +1,9 @@
-import ../spancover { Range, Span }
+import ../tests/helpers { event, span }
 
 // Returns the spans that are chosen to cover 0..100. Each offer is a start, an end and a cost.
 fn chosen(offers: [(Int, Int, Int)], overlap: Int, goal: Goal) -> List<Int> {
-  target = Range { start: 0, end: 100 }
-  spans = offers.map(((start, end, cost)) => Span { start, end, cost })
-  best_chain(Problem(spans, target, overlap), goal).map(piece => Int(piece.span))
+  spans = offers.map(((start, end, cost)) => span(start, end, cost))
+  best_chain(Problem(spans, event, overlap), goal).map(piece => Int(piece.span))
 }
 
 test "the cheapest chain needn't be the shortest" {

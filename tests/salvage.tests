@@ -1,6 +1,5 @@
-import spancover { Goal, Handover, Pick, Range, Salvaged, Span, salvage }
-
-const event = Range { start: 0, end: 100 }
+import spancover { Goal, Salvaged, salvage }
+import ./helpers { event, join, pick, range, span }
 
 const nothing = Salvaged {
   picks: [],
@@ -9,16 +8,6 @@ const nothing = Salvaged {
   gaps: [],
   cost: 0,
   irreplaceable: [],
-}
-
-fn span(start: Int, end: Int, cost: Int) -> Span { Span { start, end, cost } }
-
-fn range(start: Int, end: Int) -> Range { Range { start, end } }
-
-fn pick(span: Size, start: Int, end: Int) -> Pick { Pick { span, portion: range(start, end) } }
-
-fn join(from: Size, to: Size, at: Int, shared: Range) -> Handover {
-  Handover { from, to, at, shared }
 }
 
 test "what no span has is listed as gaps, and the goal decides the rest" {

@@ -1,39 +1,11 @@
-import spancover {
-  Cover, Goal, Handover, Pick, Range, Salvaged, ShortHandover, Span, salvage, solve,
-}
-
-const event = Range { start: 0, end: 100 }
+import spancover { Cover, Salvaged, ShortHandover, Span, salvage, solve }
+import ./helpers { agreed_cover, event, join, pick, range, span }
 
 const offers: List<Span> = [span(0, 60, 5), span(50, 100, 4), span(58, 100, 1), span(20, 100, 9)]
 
-fn span(start: Int, end: Int, cost: Int = 1) -> Span { Span { start, end, cost } }
-
-fn range(start: Int, end: Int) -> Range { Range { start, end } }
-
-fn pick(span: Size, start: Int, end: Int) -> Pick { Pick { span, portion: range(start, end) } }
-
-fn join(from: Size, to: Size, at: Int, shared: Range) -> Handover {
-  Handover { from, to, at, shared }
-}
-
-// Returns the cover, which both calls have to give.
-fn cover_of(
-  spans: [Span],
-  target: Range,
-  overlap: Int,
-  step: Int,
-  goal: Goal = :cheapest,
-) -> Cover {
-  :covered(cover) = solve(spans, target, overlap, goal, step) else panic("expected a cover")
-  Cover { picks, handovers, cost, irreplaceable } = cover
-  expect salvage(spans, target, overlap, goal, step)
-    == Salvaged { picks, handovers, cuts: [], gaps: [], cost, irreplaceable }
-  cover
-}
-
 test "a handover moves to the nearest multiple, with the portions on both sides" {
   (step, at) = each((4, 56), (9, 54), (1, 55))
-  expect cover_of(offers, event, 5, step) == Cover {
+  expect agreed_cover(offers, event, 5, step) == Cover {
     picks: [pick(0, 0, at), pick(1, at, 100)],
     handovers: [join(0, 1, at, range(50, 60))],
     cost: 9,
@@ -42,12 +14,12 @@ test "a handover moves to the nearest multiple, with the portions on both sides"
 }
 
 test "the step is 1 unless it's given" {
-  expect solve(offers, event, 5) == :covered(cover_of(offers, event, 5, 1))
+  expect solve(offers, event, 5) == :covered(agreed_cover(offers, event, 5, 1))
   expect salvage(offers, event, 5) == salvage(offers, event, 5, step: 1)
 }
 
 test "of two multiples that are equally near, the earlier is taken" {
-  cover = cover_of([span(0, 61), span(30, 100)], event, 10, 10)
+  cover = agreed_cover([span(0, 61), span(30, 100)], event, 10, 10)
   expect cover.picks == [pick(0, 0, 40), pick(1, 40, 100)]
   expect cover.handovers == [join(0, 1, 40, range(30, 61))]
 }
@@ -61,11 +33,11 @@ test "the goal still chooses the spans" {
     span(140, 185, 90),
   ]
 
-  cheapest = cover_of(spans, range(0, 180), 5, 5)
+  cheapest = agreed_cover(spans, range(0, 180), 5, 5)
   expect cheapest.picks == [pick(0, 0, 65), pick(1, 65, 105), pick(2, 105, 145), pick(4, 145, 180)]
   expect cheapest.cost == 275 and cheapest.irreplaceable == [0, 4]
 
-  fewest = cover_of(spans, range(0, 180), 5, 5, :fewest)
+  fewest = agreed_cover(spans, range(0, 180), 5, 5, :fewest)
   expect fewest.picks == [pick(0, 0, 60), pick(3, 60, 145), pick(4, 145, 180)]
   expect fewest.cost == 410 and fewest.irreplaceable == [0, 4]
 }
@@ -83,7 +55,7 @@ test "a cut moves too, and a gap's edges don't" {
 }
 
 test "multiples are counted from 0, and not from the target's start" {
-  cover = cover_of([span(-110, -40, 2), span(-62, 0, 3)], range(-103, -3), 5, 8)
+  cover = agreed_cover([span(-110, -40, 2), span(-62, 0, 3)], range(-103, -3), 5, 8)
   expect cover.picks == [pick(0, -103, -48), pick(1, -48, -3)]
   expect cover.handovers == [join(0, 1, -48, range(-62, -40))]
 }
@@ -92,8 +64,9 @@ test "positions can be nanoseconds since 1970" {
   base = 1_700_000_000_000_000_000
   target = range(base, base + 10_000_000_000)
   spans = [span(base, base + 6_000_000_000), span(base + 4_030_000_000, target.end)]
-  expect cover_of(spans, target, 1_000_000_000, 1).handovers[0].at == base + 5_015_000_000
-  expect cover_of(spans, target, 1_000_000_000, 40_000_000).handovers[0].at == base + 5_000_000_000
+  expect agreed_cover(spans, target, 1_000_000_000, 1).handovers[0].at == base + 5_015_000_000
+  expect agreed_cover(spans, target, 1_000_000_000, 40_000_000).handovers[0].at
+    == base + 5_000_000_000
 }
 
 test "a blocked answer is as it is with no step" {
@@ -119,18 +92,18 @@ test "a step below 1 is refused before any other fault" {
 }
 
 test "a step never gives a span a position that it doesn't have" {
-  expect cover_of([span(0, 47), span(43, 100)], event, 4, 10).picks
+  expect agreed_cover([span(0, 47), span(43, 100)], event, 4, 10).picks
     == [pick(0, 0, 45), pick(1, 45, 100)]
 }
 
 test "a step never leaves a pick with no portion" {
-  expect cover_of([span(0, 54), span(44, 55), span(45, 100)], event, 10, 10).picks
+  expect agreed_cover([span(0, 54), span(44, 55), span(45, 100)], event, 10, 10).picks
     == [pick(0, 0, 49), pick(1, 49, 50), pick(2, 50, 100)]
 }
 
 // Where the handovers fall in a cover of the event that needs all these spans, in this order.
 fn handovers_along(spans: [Span], overlap: Int, step: Int) -> List<Int> {
-  cover = cover_of(spans, event, overlap, step)
+  cover = agreed_cover(spans, event, overlap, step)
   positions = cover.handovers.map(handover => Int(handover.at))
   bounds = [0] + positions + [100]
   expect cover.picks == List.filled_by(spans.size, i => pick(i, bounds[i], bounds[i + 1]))
@@ -139,7 +112,7 @@ fn handovers_along(spans: [Span], overlap: Int, step: Int) -> List<Int> {
 }
 
 test "a join that loses its nearest multiple takes the one on its other side" {
-  expect cover_of([span(0, 54), span(44, 55), span(45, 100)], event, 10, 5) == Cover {
+  expect agreed_cover([span(0, 54), span(44, 55), span(45, 100)], event, 10, 5) == Cover {
     picks: [pick(0, 0, 45), pick(1, 45, 50), pick(2, 50, 100)],
     handovers: [join(0, 1, 45, range(44, 54)), join(1, 2, 50, range(45, 55))],
     cost: 3,
@@ -167,7 +140,7 @@ test "a join keeps its nearest multiple, though moving on would make room for an
 }
 
 test "a join may move to the very end of what's shared" {
-  expect cover_of([span(0, 60), span(50, 100)], event, 10, 20).handovers
+  expect agreed_cover([span(0, 60), span(50, 100)], event, 10, 20).handovers
     == [join(0, 1, 60, range(50, 60))]
 }
 
@@ -187,9 +160,10 @@ test "the largest positions and steps don't overflow" {
   low = Int.min_value()
   high = Int.max_value()
   spans = [span(low, low + 9), span(low + 1, 9), span(-1, high - 1), span(high - 9, high)]
-  expect cover_of(spans, range(low, high), 2, high).handovers.map(handover => handover.at)
+  expect agreed_cover(spans, range(low, high), 2, high).handovers.map(handover => handover.at)
     == [-high, 0, high - 5]
 
   wide = [span(low, high - 1), span(low + 1, high)]
-  expect cover_of(wide, range(low, high), high, high).picks == [pick(0, low, 0), pick(1, 0, high)]
+  expect agreed_cover(wide, range(low, high), high, high).picks
+    == [pick(0, low, 0), pick(1, 0, high)]
 }
