@@ -1,4 +1,4 @@
-import ./tests/helpers { event, range, span }
+import ./tests/helpers { agreed_cover, event, join, pick, range, span }
 
 // Returns what `solve` gives with its default goal and step.
 fn cover_of(spans: [Span], target: Range, overlap: Int) -> Cover {
@@ -24,6 +24,11 @@ test "the goal is the cheapest cover unless another is given" {
   spans = [span(0, 100, 9), span(0, 60), span(50, 100)]
   expect cover_of(spans, event, 5).cost == 2
   expect solve(spans, event, 5, :fewest) is :covered(cover) and cover.cost == 9
+}
+
+test "of two covers that cost the same, the one with fewer spans wins" {
+  expect agreed_cover([span(0, 60, 2), span(50, 100, 3), span(0, 100, 5)], event, 5)
+    == Cover { picks: [pick(2, 0, 100)], handovers: [], cost: 5, irreplaceable: [] }
 }
 
 test "a handover rounds down at negative positions too" {
@@ -90,6 +95,15 @@ test "a span that mends a gap has to reach the overlap past both its ends" {
   expect cover_of(mended, event, 5).picks == picks and salvage(mended, event, 5).picks == picks
 }
 
+test "a span can mend a short handover with nothing to spare" {
+  expect agreed_cover([span(0, 30), span(28, 100), span(25, 33)], event, 5) == Cover {
+    picks: [pick(0, 0, 27), pick(2, 27, 30), pick(1, 30, 100)],
+    handovers: [join(0, 2, 27, range(25, 30)), join(2, 1, 30, range(28, 33))],
+    cost: 3,
+    irreplaceable: [0, 1, 2],
+  }
+}
+
 test "gaps can be mended beside a span that's shorter than the overlap" {
   spans = [span(0, 40), span(50, 52), span(60, 100)]
   expect solve(spans, event, 5) == :blocked([:gap(range(40, 50)), :gap(range(52, 60))])
@@ -112,6 +126,20 @@ test "input that has no meaning is refused, even outside the target" {
   expect solve([span(0, 100)], event, -1) fails :negative_overlap
   expect solve([span(0, 100), span(300, 200)], event, 0) fails :backward_span(1)
   expect solve([span(0, 100), span(200, 300, -1)], event, 0) fails :negative_cost(1)
+}
+
+test "of several faults, both calls name the first" {
+  expect solve([span(9, 8)], range(100, 0), -1) fails :backward_target
+  expect salvage([span(9, 8)], range(100, 0), -1) fails :backward_target
+
+  expect solve([span(9, 8)], event, -1) fails :negative_overlap
+  expect salvage([span(9, 8)], event, -1) fails :negative_overlap
+
+  expect solve([span(0, 100, -1), span(9, 8)], event, 5) fails :negative_cost(0)
+  expect salvage([span(0, 100, -1), span(9, 8)], event, 5) fails :negative_cost(0)
+
+  expect solve([span(0, 100), span(9, 8, -1)], event, 5) fails :backward_span(1)
+  expect salvage([span(0, 100), span(9, 8, -1)], event, 5) fails :backward_span(1)
 }
 
 test "a refusal says what's wrong" {

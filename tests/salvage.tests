@@ -1,4 +1,4 @@
-import spancover { Goal, Salvaged, salvage }
+import spancover { Goal, Salvaged, ShortHandover, salvage }
 import ./helpers { event, join, pick, range, span }
 
 const nothing = Salvaged {
@@ -24,6 +24,17 @@ test "what no span has is listed as gaps, and the goal decides the rest" {
     == Salvaged { ..either, picks: [pick(2, 0, 45), pick(3, 60, 90)], cost: 13 }
 }
 
+test "between gaps, a cheaper copy wins and a free span that adds nothing is left out" {
+  spans = [span(10, 40, 3), span(10, 40, 2), span(60, 90, 4), span(65, 85, 0)]
+  expect salvage(spans, event, 5) == Salvaged {
+    ..nothing,
+    picks: [pick(1, 10, 40), pick(2, 60, 90)],
+    gaps: [range(0, 10), range(40, 60), range(90, 100)],
+    cost: 6,
+    irreplaceable: [2],
+  }
+}
+
 test "a cut may share nothing" {
   expect salvage([span(0, 50, 5), span(47, 100, 4), span(50, 100, 1)], event, 10) == Salvaged {
     ..nothing,
@@ -43,6 +54,19 @@ test "a span that saves a cut is picked at any cost, and is irreplaceable" {
     cuts: [join(2, 3, 69, range(68, 70))],
     cost: 52,
     irreplaceable: [0, 2, 3],
+  }
+}
+
+test "a span that's just too short to save a cut is left out" {
+  spans = [span(0, 30), span(28, 100), span(26, 33)]
+  expect spancover.solve(spans, event, 5)
+    == :blocked([:short_handover(ShortHandover { from: 0, to: 2, shared: range(26, 30) })])
+  expect salvage(spans, event, 5) == Salvaged {
+    ..nothing,
+    picks: [pick(0, 0, 29), pick(1, 29, 100)],
+    cuts: [join(0, 1, 29, range(28, 30))],
+    cost: 2,
+    irreplaceable: [0, 1],
   }
 }
 

@@ -54,6 +54,17 @@ test "a cut moves too, and a gap's edges don't" {
   }
 }
 
+test "a cut may move to the very end of what's shared" {
+  expect salvage([span(0, 50), span(38, 52), span(51, 100)], event, 20, step: 4) == Salvaged {
+    picks: [pick(0, 0, 44), pick(1, 44, 52), pick(2, 52, 100)],
+    handovers: [],
+    cuts: [join(0, 1, 44, range(38, 50)), join(1, 2, 52, range(51, 52))],
+    gaps: [],
+    cost: 3,
+    irreplaceable: [0, 1, 2],
+  }
+}
+
 test "multiples are counted from 0, and not from the target's start" {
   cover = agreed_cover([span(-110, -40, 2), span(-62, 0, 3)], range(-103, -3), 5, 8)
   expect cover.picks == [pick(0, -103, -48), pick(1, -48, -3)]
@@ -96,6 +107,15 @@ test "a step never gives a span a position that it doesn't have" {
     == [pick(0, 0, 45), pick(1, 45, 100)]
 }
 
+test "spans that only touch hand over just there, if no overlap is required" {
+  expect agreed_cover([span(0, 50), span(50, 100)], event, 0, 7) == Cover {
+    picks: [pick(0, 0, 50), pick(1, 50, 100)],
+    handovers: [join(0, 1, 50, range(50, 50))],
+    cost: 2,
+    irreplaceable: [0, 1],
+  }
+}
+
 test "a step never leaves a pick with no portion" {
   expect agreed_cover([span(0, 54), span(44, 55), span(45, 100)], event, 10, 10).picks
     == [pick(0, 0, 49), pick(1, 49, 50), pick(2, 50, 100)]
@@ -120,6 +140,13 @@ test "a join that loses its nearest multiple takes the one on its other side" {
   }
 
   expect handovers_along([span(0, 58), span(42, 61), span(45, 100)], 15, 10) == [50, 60]
+}
+
+test "two joins can take second choices in opposite directions" {
+  spans = [span(0, 60), span(36, 62), span(38, 64), span(40, 100)]
+  expect handovers_along(spans, 24, 1) == [48, 50, 52]
+  expect handovers_along(spans, 24, 10) == [40, 50, 60]
+  expect agreed_cover(spans, event, 24, 10).cost == 4
 }
 
 test "a second choice never takes a join past its neighbor" {
