@@ -9,7 +9,7 @@ import ../rules {
   wins_first_choice, wins_no_first_choice, wins_second_choice,
 }
 import ../spancover { Handover, Pick, Range }
-import ./multiples { nearest_multiple, opposite_multiple }
+import ./multiples { midpoint, nearest_multiple, opposite_multiple }
 import ./pieces { Piece }
 import ./problem { Problem }
 import ./search { chain_score, cuts_along, is_chain }
@@ -79,8 +79,7 @@ fn join_before(next: Int, chain: [Piece]) -> Handover? {
   if from.end < to.start { return none }
 
   shared = Range { start: to.start, end: from.end }
-  middle = Int((i128(shared.start) + shared.end) >> 1)
-  Handover { from: from.span, to: to.span, at: middle, shared }
+  Handover { from: from.span, to: to.span, at: midpoint(shared), shared }
 }
 
 // Where that join falls with a step. All the first choices are settled before any second choice.
@@ -101,7 +100,7 @@ fn first_choice(next: Int, chain: [Piece], step: Int) -> Int? {
   }
 
   join = try join_before(next, chain)
-  nearest_multiple(join.at, join.shared, step)
+  nearest_multiple(join.shared, step)
 }
 
 fn first_choice_won(next: Int, chain: [Piece], step: Int) -> Int? {
@@ -136,10 +135,9 @@ fn second_choice(next: Int, chain: [Piece], step: Int) -> Int? {
   }
 
   join = try join_before(next, chain)
-  nearest = try first_choice(next, chain, step)
   if first_choice_won(next, chain, step) is not none { return none }
 
-  multiple = try opposite_multiple(nearest, join.at, join.shared, step)
+  multiple = try opposite_multiple(join.shared, step)
   if first_position(next - 1, chain, step) is some(before) and multiple <= before { return none }
   if first_position(next + 1, chain, step) is some(after) and after <= multiple { return none }
   multiple
