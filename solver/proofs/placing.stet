@@ -1,28 +1,5 @@
 // Why the joins stay in order wherever the step moves them, and none misses a free multiple.
-part of layout
-
-spec fn is_rising(chain: [Piece]) -> Bool {
-  every i in 1..chain.size {
-    chain[i - 1].start < chain[i].start and chain[i - 1].end < chain[i].end
-  }
-}
-
-// What the piece at `next` shares with the one before it, if they meet.
-spec fn shared_along(next: Int, chain: [Piece]) -> Range? {
-  if not (0 < next < chain.size) or chain[next - 1].end < chain[next].start { return none }
-  Range { start: chain[next].start, end: chain[next - 1].end }
-}
-
-spec fn stretches_along(chain: [Piece]) -> [Range?] {
-  claim result.size == chain.size
-  claim every next: Int { shared_at(next, result) == shared_along(next, chain) }
-
-  range_list(0, chain.size).map(next => shared_along(next, chain))
-}
-
-spec fn is_placed_along(at: Int, next: Int, chain: [Piece], step: Int) -> Bool {
-  is_placed(at, next, stretches_along(chain), step)
-}
+part of joins
 
 // Each of a join's choices is the first multiple on its side of the middle.
 proof fn passes_no_multiple(multiple: Int, at: Int, next: Int, chain: [Piece], step: Int) {
@@ -32,7 +9,7 @@ proof fn passes_no_multiple(multiple: Int, at: Int, next: Int, chain: [Piece], s
     and if multiple <= middle_of(shared) { multiple <= at }
 }
 
-proof fn stays_in_its_stretch(at: Int, next: Int, chain: [Piece], step: Int) {
+pub proof fn stays_in_its_stretch(at: Int, next: Int, chain: [Piece], step: Int) {
   require is_placed_along(at, next, chain, step)
   claim shared_along(next, chain) is some(shared) and shared.start <= at <= shared.end
 }
@@ -56,7 +33,7 @@ proof fn first_positions_are_in_order(next: Int, chain: [Piece], step: Int) {
 
 // A second choice stops short of a neighbor's first position. If both move, neither passes the
 // other's multiple, and just one wins a multiple that both chose.
-proof fn joins_stay_in_order(first: Int, second: Int, next: Int, chain: [Piece], step: Int) {
+pub proof fn joins_stay_in_order(first: Int, second: Int, next: Int, chain: [Piece], step: Int) {
   require is_rising(chain)
   require is_placed_along(first, next, chain, step), is_placed_along(second, next + 1, chain, step)
   claim first < second
@@ -70,78 +47,11 @@ proof fn joins_stay_in_order(first: Int, second: Int, next: Int, chain: [Piece],
 }
 
 // A portion's end is where the join before `next` is placed, or at `edge` if there's no such join.
-spec fn is_bound(at: Int, next: Int, edge: Int, chain: [Piece], step: Int) -> Bool {
+pub spec fn is_bound(at: Int, next: Int, edge: Int, chain: [Piece], step: Int) -> Bool {
   if shared_along(next, chain) is none {
     at == edge
   } else {
     is_placed_along(at, next, chain, step)
-  }
-}
-
-spec fn is_pick_along(pick: Pick, at: Int, chain: [Piece], step: Int) -> Bool {
-  piece = chain.get(at) else return false
-  pick.span == piece.span
-    and is_bound(pick.portion.start, at, piece.start, chain, step)
-    and is_bound(pick.portion.end, at + 1, piece.end, chain, step)
-}
-
-spec fn are_picks_along(picks: [Pick], chain: [Piece], step: Int) -> Bool {
-  picks.size == chain.size
-    and (every i, pick in picks { is_pick_along(pick, i, chain, step) })
-    and every i in 1..chain.size {
-      if shared_along(i, chain) is not none { picks[i - 1].portion.end == picks[i].portion.start }
-    }
-}
-
-proof fn picks_are_a_salvage(picks: [Pick], chain: [Piece], problem: Problem, step: Int) {
-  spec spans = problem.spans
-
-  require is_chain(chain, problem), are_picks_along(picks, chain, step)
-
-  claim is_salvage(picks, spans, problem.target)
-  claim are_joins_placed(picks, spans, step)
-  claim cost_of(picks, spans) == chain.sum(piece => piece.cost)
-
-  prove every i, pick in picks {
-    chain[i].start <= pick.portion.start <= chain[i].end
-      and chain[i].start <= pick.portion.end <= chain[i].end
-  } by {
-    if shared_along(i, chain) is not none {
-      stays_in_its_stretch(pick.portion.start, i, chain, step)
-    }
-
-    if shared_along(i + 1, chain) is not none {
-      stays_in_its_stretch(pick.portion.end, i + 1, chain, step)
-    }
-  }
-
-  prove every i, pick in picks { pick.portion.start < pick.portion.end } by {
-    if shared_along(i, chain) is not none and shared_along(i + 1, chain) is not none {
-      joins_stay_in_order(pick.portion.start, pick.portion.end, i, chain, step)
-    }
-  }
-
-  prove every next in 0..chain.size + 1 {
-    shared_before(next, picks, spans) == shared_along(next, chain)
-  }
-
-  prove stretches_of(picks, spans) == stretches_along(chain)
-}
-
-proof fn picks_miss_no_free_multiple(picks: [Pick], chain: [Piece], problem: Problem, step: Int) {
-  require is_chain(chain, problem), are_picks_along(picks, chain, step)
-  claim has_no_needless_miss(picks, problem.spans, step)
-
-  prove every next in 1..picks.size {
-    every free: Int {
-      if is_multiple(free, step)
-          and could_meet_at(free, picks[next - 1], picks[next], problem.spans) {
-        is_multiple(picks[next].portion.start, step)
-      }
-    }
-  } by {
-    room = Range { start: picks[next - 1].portion.start, end: picks[next].portion.end }
-    takes_a_free_multiple(free, room, picks[next].portion.start, next, chain, step)
   }
 }
 
@@ -158,7 +68,7 @@ spec fn is_free(multiple: Int, room: Range, next: Int, chain: [Piece], step: Int
 
 // If any multiple is free, so is the first on that side of the middle, which is one of the join's
 // two choices. A neighbor that outranked the join for it would have won it, and be there now.
-proof fn takes_a_free_multiple(
+pub proof fn takes_a_free_multiple(
   free: Int,
   room: Range,
   at: Int,
@@ -237,7 +147,7 @@ proof fn stays_with_what_it_wins(choice: Int, at: Int, next: Int, chain: [Piece]
   claim not wins_second_choice(choice, next, stretches, step)
 }
 
-proof fn moves_only_to_a_multiple(join: Handover, next: Int, chain: [Piece], step: Int) {
+pub proof fn moves_only_to_a_multiple(join: Handover, next: Int, chain: [Piece], step: Int) {
   require shared_along(next, chain) == join.shared, is_placed_along(join.at, next, chain, step)
   claim is_midway_or_on_step(join, step)
 
@@ -246,7 +156,7 @@ proof fn moves_only_to_a_multiple(join: Handover, next: Int, chain: [Piece], ste
 
 // A stretch that starts and ends on multiples has one within half a step of its middle. Neighboring
 // joins are then at least a step apart, so they never want the same one.
-proof fn whole_steps_need_no_yielding(
+pub proof fn whole_steps_need_no_yielding(
   at: Int,
   next: Int,
   chain: [Piece],
