@@ -100,22 +100,25 @@ fn second_choice_won(next: Int, chain: [Piece], step: Int) -> Int? {
   choice_won(next, chain, other => second_choice(other, chain, step))
 }
 
-// Returns the join's choice, if it gets it. Only the nearest of those that chose a multiple does,
-// since two that went to the same one would leave a piece with no portion.
+// Returns the join's choice, if it gets it. Two joins at one multiple would leave a piece with no
+// portion, so the nearer one gets it, or the later if they're equally near.
 fn choice_won(next: Int, chain: [Piece], choice_of: fn(Int) -> Int?) -> Int? {
   join = try join_before(next, chain)
   multiple = try choice_of(next)
   if multiple == join.at { return multiple }
 
-  // A join that's nearer lies on the multiple's side, and a tie goes to the later of the two.
-  is_forward = join.at < multiple
-  beside = if is_forward { next + 1 } else { next - 1 }
+  // The middles are in order, so only the neighbor on the multiple's side can be as near to it.
+  beside = if join.at < multiple { next + 1 } else { next - 1 }
   rival = join_before(beside, chain) else return multiple
   if choice_of(beside) != multiple { return multiple }
 
-  is_earlier_nearer = 2 * i128(multiple) < i128(join.at) + rival.at
-  if is_earlier_nearer == is_forward { multiple } else { none }
+  own_distance = distance(join.at, multiple)
+  rival_distance = distance(rival.at, multiple)
+  wins = if own_distance == rival_distance { next > beside } else { own_distance < rival_distance }
+  if wins { multiple } else { none }
 }
+
+fn distance(a: Int, b: Int) -> i128 { i128(max(a, b)) - min(a, b) }
 
 pub spec fn is_rising(chain: [Piece]) -> Bool {
   every i in 1..chain.size {
