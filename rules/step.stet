@@ -1,0 +1,164 @@
+// Where a step puts each join, and what it leaves alone.
+part of rules
+
+// A step of 1 moves no join, and any other moves one only to a multiple.
+pub spec fn is_midway_or_on_step(join: Handover, step: Int) -> Bool {
+  join.at == middle_of(join.shared) or (step > 1 and is_multiple(join.at, step))
+}
+
+pub spec fn are_on_step(spans: [Span], step: Int) -> Bool {
+  every span in spans {
+    is_multiple(span.start, step) and is_multiple(span.end, step)
+  }
+}
+
+// No join that's off the step could be moved to a multiple, with the others left where they are.
+pub spec fn has_no_needless_miss(picks: [Pick], spans: [Span], step: Int) -> Bool {
+  every next in 1..picks.size {
+    from = picks[next - 1]
+    to = picks[next]
+    if from.portion.end == to.portion.start and not is_multiple(to.portion.start, step) {
+      every at: Int {
+        not (is_multiple(at, step) and could_meet_at(at, from, to, spans))
+      }
+    }
+  }
+}
+
+// The two picks could meet at `at` instead, and each would still have a portion inside its span.
+pub spec fn could_meet_at(at: Int, from: Pick, to: Pick, spans: [Span]) -> Bool {
+  max(from.span, to.span) < spans.size
+    and from.portion.start < at < to.portion.end
+    and spans[to.span].start <= at <= spans[from.span].end
+}
+
+pub spec fn are_joins_placed(picks: [Pick], spans: [Span], step: Int) -> Bool {
+  every next in 1..picks.size {
+    if shared_before(next, picks, spans) is not none {
+      is_placed(picks[next].portion.start, next, stretches_of(picks, spans), step)
+    }
+  }
+}
+
+// What the pick at `next` shares with the one before it, if their portions meet.
+pub spec fn shared_before(next: Int, picks: [Pick], spans: [Span]) -> Range? {
+  if not (0 < next < picks.size) { return none }
+
+  from = picks[next - 1]
+  to = picks[next]
+  if from.portion.end != to.portion.start or max(from.span, to.span) >= spans.size { return none }
+  shared_by(spans[from.span], spans[to.span])
+}
+
+// The terms below name a join by the pick that it leads to, which is its place in this list.
+pub spec fn stretches_of(picks: [Pick], spans: [Span]) -> [Range?] {
+  range_list(0, picks.size).map(next => shared_before(next, picks, spans))
+}
+
+pub spec fn shared_at(join: Int, stretches: [Range?]) -> Range? {
+  if 0 <= join < stretches.size { stretches[join] } else { none }
+}
+
+// A join leaves its first position exactly if it wins a second choice.
+pub spec fn is_placed(at: Int, join: Int, stretches: [Range?], step: Int) -> Bool {
+  wins_second_choice(at, join, stretches, step)
+    or (is_first_position(at, join, stretches, step)
+      and every other: Int { not wins_second_choice(other, join, stretches, step) })
+}
+
+// Before any second choices, a join is at the first choice that it wins, or else in its middle.
+pub spec fn is_first_position(at: Int, join: Int, stretches: [Range?], step: Int) -> Bool {
+  shared = shared_at(join, stretches) else return false
+  wins_first_choice(at, join, stretches, step)
+    or (at == middle_of(shared) and wins_no_first_choice(join, stretches, step))
+}
+
+pub spec fn wins_first_choice(at: Int, join: Int, stretches: [Range?], step: Int) -> Bool {
+  is_first_choice(at, join, stretches, step)
+    and (if is_first_choice(at, join - 1, stretches, step) {
+      outranks(join, join - 1, at, stretches)
+    })
+    and if is_first_choice(at, join + 1, stretches, step) {
+      outranks(join, join + 1, at, stretches)
+    }
+}
+
+pub spec fn wins_no_first_choice(join: Int, stretches: [Range?], step: Int) -> Bool {
+  every at: Int { not wins_first_choice(at, join, stretches, step) }
+}
+
+pub spec fn is_first_choice(at: Int, join: Int, stretches: [Range?], step: Int) -> Bool {
+  shared_at(join, stretches) is some(shared) and is_nearest_multiple(at, shared, step)
+}
+
+pub spec fn wins_second_choice(at: Int, join: Int, stretches: [Range?], step: Int) -> Bool {
+  is_second_choice(at, join, stretches, step)
+    and (if is_second_choice(at, join - 1, stretches, step) {
+      outranks(join, join - 1, at, stretches)
+    })
+    and if is_second_choice(at, join + 1, stretches, step) {
+      outranks(join, join + 1, at, stretches)
+    }
+}
+
+// The join lost its nearest multiple, and the opposite one lies strictly between its neighbors.
+pub spec fn is_second_choice(at: Int, join: Int, stretches: [Range?], step: Int) -> Bool {
+  shared = shared_at(join, stretches) else return false
+  wins_no_first_choice(join, stretches, step)
+    and is_opposite_multiple(at, shared, step)
+    and (every before: Int {
+      if is_first_position(before, join - 1, stretches, step) { before < at }
+    })
+    and every after: Int {
+      if is_first_position(after, join + 1, stretches, step) { at < after }
+    }
+}
+
+// The join's middle is nearer to `at` than its rival's, or it's the later of two equally near.
+pub spec fn outranks(join: Int, rival: Int, at: Int, stretches: [Range?]) -> Bool {
+  own = shared_at(join, stretches) else return false
+  other = shared_at(rival, stretches) else return false
+  lead = distance_from_middle(at, other) - distance_from_middle(at, own)
+  lead > 0 or (lead == 0 and join > rival)
+}
+
+// Of the multiples in `shared` or at its end, `at` is the nearest to the middle, or the earlier of
+// two that are.
+pub spec fn is_nearest_multiple(at: Int, shared: Range, step: Int) -> Bool {
+  shared.start <= at <= shared.end
+    and is_multiple(at, step)
+    and every other in shared.start..shared.end + 1 {
+      if is_multiple(other, step) {
+        distance_from_middle(at, shared) < distance_from_middle(other, shared)
+          or (distance_from_middle(at, shared) == distance_from_middle(other, shared)
+            and at <= other)
+      }
+    }
+}
+
+// `at` is in `shared` or at its end, and is the next multiple on the other side of the middle from
+// the nearest.
+pub spec fn is_opposite_multiple(at: Int, shared: Range, step: Int) -> Bool {
+  middle = middle_of(shared)
+  shared.start <= at <= shared.end
+    and is_multiple(at, step)
+    and ((at < middle < at + step and is_nearest_multiple(at + step, shared, step))
+      or (at - step < middle < at and is_nearest_multiple(at - step, shared, step)))
+}
+
+pub spec fn distance_from_middle(at: Int, shared: Range) -> Int {
+  max(at - middle_of(shared), middle_of(shared) - at)
+}
+
+pub spec fn middle_of(shared: Range) -> Int { shared.start + length(shared) / 2 }
+
+pub spec fn is_multiple(at: Int, step: Int) -> Bool { step >= 1 and at.floor_mod(step) == 0 }
+
+pub spec fn have_same_spans(a: [Pick], b: [Pick]) -> Bool {
+  a.size == b.size and every i, pick in a { pick.span == b[i].span }
+}
+
+// They differ at most in where they fall.
+pub spec fn are_same_joins(a: [Handover], b: [Handover]) -> Bool {
+  a.size == b.size and every i, join in a { Handover { ..join, at: b[i].at } == b[i] }
+}
