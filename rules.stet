@@ -8,7 +8,7 @@ pub module
 part rules/input, rules/covers, rules/obstacles, rules/salvages, rules/scores, rules/step
 
 import ./spancover {
-  Goal, Handover, InvalidInput, Obstacle, Pick, Range, Salvaged, ShortHandover, Span,
+  Cover, Goal, Handover, InvalidInput, Obstacle, Pick, Range, Salvaged, ShortHandover, Span,
 }
 
 pub spec fn length(range: Range) -> Int { range.end - range.start }

@@ -142,8 +142,7 @@ export fn solve(
   }
 
   claim if succeeds and result is :covered(cover) {
-    rules.is_cover(cover.picks, spans, target, overlap)
-      and rules.are_handovers_of(cover.handovers, cover.picks, spans)
+    rules.is_best_cover(cover, spans, target, overlap, goal)
   }
 
   claim if succeeds and result is :covered(cover) {
@@ -159,15 +158,6 @@ export fn solve(
   // Spans that start and end on whole steps are joined on whole steps.
   claim if succeeds and result is :covered(cover) and rules.are_on_step(spans, step) {
     every join in cover.handovers { rules.is_multiple(join.at, step) }
-  }
-
-  // Its cost is right, and no other cover is better.
-  claim if succeeds and result is :covered(cover) {
-    cover.cost == rules.cost_of(cover.picks, spans) and every other: List<Pick> {
-      if rules.is_cover(other, spans, target, overlap) {
-        rules.is_no_worse(cover.cost, cover.picks.size, other, spans, goal)
-      }
-    }
   }
 
   claim if succeeds and result is :covered(cover) {
@@ -215,9 +205,10 @@ export fn solve(
   Salvaged { picks, handovers, cost, irreplaceable, .. } =
     best_salvage(problem, obstacles, goal, step)
   proof salvage_is_a_cover(picks, spans, target, overlap)
+  spec score = rules.score_of(picks, spans, overlap)
   prove every other: List<Pick> {
     if rules.is_cover(other, spans, target, overlap) {
-      rules.is_no_worse(cost, picks.size, other, spans, goal)
+      rules.is_as_good(score, rules.score_of(other, spans, overlap), goal)
     }
   } by {
     cover_is_a_salvage(other, spans, target, overlap)

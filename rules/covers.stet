@@ -1,6 +1,25 @@
 // What a cover is, when one exists, and which spans it can't do without.
 part of rules
 
+// Its picks are a cover that no other beats, and its handovers and its cost are theirs.
+pub spec fn is_best_cover(
+  cover: Cover,
+  spans: [Span],
+  target: Range,
+  overlap: Int,
+  goal: Goal,
+) -> Bool {
+  picks = cover.picks
+  is_cover(picks, spans, target, overlap)
+    and are_handovers_of(cover.handovers, picks, spans)
+    and cover.cost == cost_of(picks, spans)
+    and every other: List<Pick> {
+      if is_cover(other, spans, target, overlap) {
+        is_as_good(score_of(picks, spans, overlap), score_of(other, spans, overlap), goal)
+      }
+    }
+}
+
 // The portions tile the target, each lies inside its own span, and each span overlaps the next.
 pub spec fn is_cover(picks: [Pick], spans: [Span], target: Range, overlap: Int) -> Bool {
   tiles(picks, target)

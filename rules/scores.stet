@@ -1,7 +1,7 @@
 // How covers and salvages are ranked.
 part of rules
 
-// What salvages are compared by.
+// A cover has no cuts, so covers differ only in their cost and their count.
 pub spec data Score { cuts: Int, cost: Int, count: Int }
 
 pub spec fn score_of(picks: [Pick], spans: [Span], overlap: Int) -> Score {
@@ -22,14 +22,5 @@ pub spec fn is_as_good(a: Score, b: Score, goal: Goal) -> Bool {
   match goal {
     :cheapest => a.cost < b.cost or (a.cost == b.cost and a.count <= b.count)
     :fewest => a.count < b.count or (a.count == b.count and a.cost <= b.cost)
-  }
-}
-
-// A cover with this cost and this number of spans is at least as good as `other`.
-pub spec fn is_no_worse(cost: Int, count: Int, other: [Pick], spans: [Span], goal: Goal) -> Bool {
-  other_cost = cost_of(other, spans)
-  match goal {
-    :cheapest => cost < other_cost or (cost == other_cost and count <= other.size)
-    :fewest => count < other.size or (count == other.size and cost <= other_cost)
   }
 }
