@@ -25,9 +25,7 @@ proof fn joins_without_gaps(picks: [Pick], spans: [Span]) {
   require every pick in picks { pick.span < spans.size }
   require every i in 1..picks.size { picks[i - 1].portion.end == picks[i].portion.start }
   claim joins_of(picks, spans).size == max(picks.size - 1, 0)
-  claim every i, join in joins_of(picks, spans) {
-    join == join_of(picks[i], picks[i + 1], spans)[0]
-  }
+  claim every i, join in joins_of(picks, spans) { join == join_of(picks[i], picks[i + 1], spans) }
 
   if picks.size > 0 { joins_without_gaps(picks[..picks.size - 1], spans) }
 }

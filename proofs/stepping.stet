@@ -38,13 +38,7 @@ proof fn first_picks_join_alike(
 
   if count >= 2 {
     first_picks_join_alike(count - 1, a, b, spans, target, overlap)
-    prove are_same_joins(
-      join_of(a[count - 2], a[count - 1], spans),
-      join_of(b[count - 2], b[count - 1], spans),
-    )
-    prove joins_of(a[..count], spans)
-      == joins_of(a[..count - 1], spans) + join_of(a[count - 2], a[count - 1], spans)
-    prove joins_of(b[..count], spans)
-      == joins_of(b[..count - 1], spans) + join_of(b[count - 2], b[count - 1], spans)
+    prove (join_of(a[count - 2], a[count - 1], spans) is none)
+      == (join_of(b[count - 2], b[count - 1], spans) is none)
   }
 }

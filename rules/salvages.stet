@@ -64,15 +64,16 @@ pub spec fn cuts_of(picks: [Pick], spans: [Span], overlap: Int) -> [Handover] {
 // A handover or a cut for each place where two portions meet, from left to right.
 pub spec fn joins_of(picks: [Pick], spans: [Span]) -> [Handover] {
   if picks.size < 2 { return [] }
-  joins_of(picks[..picks.size - 1], spans)
-    + join_of(picks[picks.size - 2], picks[picks.size - 1], spans)
+  earlier = joins_of(picks[..picks.size - 1], spans)
+  last = join_of(picks[picks.size - 2], picks[picks.size - 1], spans) else return earlier
+  earlier + [last]
 }
 
-// Holds their join, or is empty if the two portions don't meet.
-pub spec fn join_of(from: Pick, to: Pick, spans: [Span]) -> [Handover] {
-  if from.portion.end != to.portion.start or max(from.span, to.span) >= spans.size { return [] }
+// Two picks have a join if their portions meet.
+pub spec fn join_of(from: Pick, to: Pick, spans: [Span]) -> Handover? {
+  if from.portion.end != to.portion.start or max(from.span, to.span) >= spans.size { return none }
   shared = shared_by(spans[from.span], spans[to.span])
-  [Handover { from: from.span, to: to.span, at: to.portion.start, shared }]
+  Handover { from: from.span, to: to.span, at: to.portion.start, shared }
 }
 
 // These are all the gaps, each one whole, from left to right.

@@ -34,90 +34,75 @@ pub spec fn could_meet_at(at: Int, from: Pick, to: Pick, spans: [Span]) -> Bool 
 
 pub spec fn are_joins_placed(picks: [Pick], spans: [Span], step: Int) -> Bool {
   every next in 1..picks.size {
-    if shared_before(next, picks, spans) is not none {
-      is_placed(picks[next].portion.start, next, stretches_of(picks, spans), step)
+    if join_of(picks[next - 1], picks[next], spans) is some(join) {
+      is_placed(join.at, next, shared_ranges_of(picks, spans), step)
     }
   }
 }
 
-// What the pick at `next` shares with the one before it, if their portions meet.
-pub spec fn shared_before(next: Int, picks: [Pick], spans: [Span]) -> Range? {
-  if not (0 < next < picks.size) { return none }
-
-  from = picks[next - 1]
-  to = picks[next]
-  if from.portion.end != to.portion.start or max(from.span, to.span) >= spans.size { return none }
-  shared_by(spans[from.span], spans[to.span])
+// For each pick, what's shared at the join that leads to it, if there is one. The terms below name
+// a join by its place in this list.
+pub spec fn shared_ranges_of(picks: [Pick], spans: [Span]) -> [Range?] {
+  range_list(0, picks.size).map(next => {
+    if next == 0 { none } else { join_of(picks[next - 1], picks[next], spans)?.shared }
+  })
 }
 
-// The terms below name a join by the pick that it leads to, which is its place in this list.
-pub spec fn stretches_of(picks: [Pick], spans: [Span]) -> [Range?] {
-  range_list(0, picks.size).map(next => shared_before(next, picks, spans))
-}
-
-pub spec fn shared_at(join: Int, stretches: [Range?]) -> Range? {
-  if 0 <= join < stretches.size { stretches[join] } else { none }
+pub spec fn shared_at(join: Int, ranges: [Range?]) -> Range? {
+  if 0 <= join < ranges.size { ranges[join] } else { none }
 }
 
 // A join leaves its first position exactly if it wins a second choice.
-pub spec fn is_placed(at: Int, join: Int, stretches: [Range?], step: Int) -> Bool {
-  wins_second_choice(at, join, stretches, step)
-    or (is_first_position(at, join, stretches, step)
-      and every other: Int { not wins_second_choice(other, join, stretches, step) })
+pub spec fn is_placed(at: Int, join: Int, ranges: [Range?], step: Int) -> Bool {
+  wins_second_choice(at, join, ranges, step)
+    or (is_first_position(at, join, ranges, step)
+      and every other: Int { not wins_second_choice(other, join, ranges, step) })
 }
 
 // Before any second choices, a join is at the first choice that it wins, or else in its middle.
-pub spec fn is_first_position(at: Int, join: Int, stretches: [Range?], step: Int) -> Bool {
-  shared = shared_at(join, stretches) else return false
-  wins_first_choice(at, join, stretches, step)
-    or (at == middle_of(shared) and wins_no_first_choice(join, stretches, step))
+pub spec fn is_first_position(at: Int, join: Int, ranges: [Range?], step: Int) -> Bool {
+  shared = shared_at(join, ranges) else return false
+  wins_first_choice(at, join, ranges, step)
+    or (at == middle_of(shared) and wins_no_first_choice(join, ranges, step))
 }
 
-pub spec fn wins_first_choice(at: Int, join: Int, stretches: [Range?], step: Int) -> Bool {
-  is_first_choice(at, join, stretches, step)
-    and (if is_first_choice(at, join - 1, stretches, step) {
-      outranks(join, join - 1, at, stretches)
-    })
-    and if is_first_choice(at, join + 1, stretches, step) {
-      outranks(join, join + 1, at, stretches)
-    }
+pub spec fn wins_first_choice(at: Int, join: Int, ranges: [Range?], step: Int) -> Bool {
+  is_first_choice(at, join, ranges, step)
+    and (if is_first_choice(at, join - 1, ranges, step) { outranks(join, join - 1, at, ranges) })
+    and if is_first_choice(at, join + 1, ranges, step) { outranks(join, join + 1, at, ranges) }
 }
 
-pub spec fn wins_no_first_choice(join: Int, stretches: [Range?], step: Int) -> Bool {
-  every at: Int { not wins_first_choice(at, join, stretches, step) }
+pub spec fn wins_no_first_choice(join: Int, ranges: [Range?], step: Int) -> Bool {
+  every at: Int { not wins_first_choice(at, join, ranges, step) }
 }
 
-pub spec fn is_first_choice(at: Int, join: Int, stretches: [Range?], step: Int) -> Bool {
-  shared_at(join, stretches) is some(shared) and is_nearest_multiple(at, shared, step)
+pub spec fn is_first_choice(at: Int, join: Int, ranges: [Range?], step: Int) -> Bool {
+  shared_at(join, ranges) is some(shared) and is_nearest_multiple(at, shared, step)
 }
 
-pub spec fn wins_second_choice(at: Int, join: Int, stretches: [Range?], step: Int) -> Bool {
-  is_second_choice(at, join, stretches, step)
-    and (if is_second_choice(at, join - 1, stretches, step) {
-      outranks(join, join - 1, at, stretches)
-    })
-    and if is_second_choice(at, join + 1, stretches, step) {
-      outranks(join, join + 1, at, stretches)
-    }
+pub spec fn wins_second_choice(at: Int, join: Int, ranges: [Range?], step: Int) -> Bool {
+  is_second_choice(at, join, ranges, step)
+    and (if is_second_choice(at, join - 1, ranges, step) { outranks(join, join - 1, at, ranges) })
+    and if is_second_choice(at, join + 1, ranges, step) { outranks(join, join + 1, at, ranges) }
 }
 
 // The join lost its nearest multiple, and the opposite one lies strictly between its neighbors.
-pub spec fn is_second_choice(at: Int, join: Int, stretches: [Range?], step: Int) -> Bool {
-  shared = shared_at(join, stretches) else return false
-  wins_no_first_choice(join, stretches, step)
+pub spec fn is_second_choice(at: Int, join: Int, ranges: [Range?], step: Int) -> Bool {
+  shared = shared_at(join, ranges) else return false
+  wins_no_first_choice(join, ranges, step)
     and is_opposite_multiple(at, shared, step)
     and (every before: Int {
-      if is_first_position(before, join - 1, stretches, step) { before < at }
+      if is_first_position(before, join - 1, ranges, step) { before < at }
     })
     and every after: Int {
-      if is_first_position(after, join + 1, stretches, step) { at < after }
+      if is_first_position(after, join + 1, ranges, step) { at < after }
     }
 }
 
 // The join's middle is nearer to `at` than its rival's, or it's the later of two equally near.
-pub spec fn outranks(join: Int, rival: Int, at: Int, stretches: [Range?]) -> Bool {
-  own = shared_at(join, stretches) else return false
-  other = shared_at(rival, stretches) else return false
+pub spec fn outranks(join: Int, rival: Int, at: Int, ranges: [Range?]) -> Bool {
+  own = shared_at(join, ranges) else return false
+  other = shared_at(rival, ranges) else return false
   lead = distance_from_middle(at, other) - distance_from_middle(at, own)
   lead > 0 or (lead == 0 and join > rival)
 }

@@ -44,7 +44,7 @@ pub fn position_of_join(next: Size, chain: [Piece], step: Int) -> Int? {
 fn first_choice(next: Int, chain: [Piece], step: Int) -> Int? {
   proved require step >= 1
   claim every at: Int {
-    (result == at) == is_first_choice(at, next, stretches_along(chain), step)
+    (result == at) == is_first_choice(at, next, shared_ranges_along(chain), step)
   }
 
   join = try join_before(next, chain)
@@ -54,7 +54,7 @@ fn first_choice(next: Int, chain: [Piece], step: Int) -> Int? {
 fn first_choice_won(next: Int, chain: [Piece], step: Int) -> Int? {
   proved require is_rising(chain) and step >= 1
   claim every at: Int {
-    (result == at) == wins_first_choice(at, next, stretches_along(chain), step)
+    (result == at) == wins_first_choice(at, next, shared_ranges_along(chain), step)
   }
 
   choice_won(next, chain, other => first_choice(other, chain, step))
@@ -64,11 +64,13 @@ fn first_choice_won(next: Int, chain: [Piece], step: Int) -> Int? {
 fn first_position(next: Int, chain: [Piece], step: Int) -> Int? {
   proved require is_rising(chain) and step >= 1
   claim every at: Int {
-    (result == at) == is_first_position(at, next, stretches_along(chain), step)
+    (result == at) == is_first_position(at, next, shared_ranges_along(chain), step)
   }
 
   // This follows, but the proof of `second_choice` needs it said of the result itself.
-  claim if result is some(at) { is_first_position(at, next, stretches_along(chain), step) }
+  claim if result is some(at) {
+    is_first_position(at, next, shared_ranges_along(chain), step)
+  }
 
   join = try join_before(next, chain)
   first_choice_won(next, chain, step) else join.at
@@ -79,7 +81,7 @@ fn first_position(next: Int, chain: [Piece], step: Int) -> Int? {
 fn second_choice(next: Int, chain: [Piece], step: Int) -> Int? {
   proved require is_rising(chain) and step >= 1
   claim every at: Int {
-    (result == at) == is_second_choice(at, next, stretches_along(chain), step)
+    (result == at) == is_second_choice(at, next, shared_ranges_along(chain), step)
   }
 
   join = try join_before(next, chain)
@@ -94,7 +96,7 @@ fn second_choice(next: Int, chain: [Piece], step: Int) -> Int? {
 fn second_choice_won(next: Int, chain: [Piece], step: Int) -> Int? {
   proved require is_rising(chain) and step >= 1
   claim every at: Int {
-    (result == at) == wins_second_choice(at, next, stretches_along(chain), step)
+    (result == at) == wins_second_choice(at, next, shared_ranges_along(chain), step)
   }
 
   choice_won(next, chain, other => second_choice(other, chain, step))
@@ -132,7 +134,7 @@ pub spec fn shared_along(next: Int, chain: [Piece]) -> Range? {
   Range { start: chain[next].start, end: chain[next - 1].end }
 }
 
-pub spec fn stretches_along(chain: [Piece]) -> [Range?] {
+pub spec fn shared_ranges_along(chain: [Piece]) -> [Range?] {
   claim result.size == chain.size
   claim every next: Int { shared_at(next, result) == shared_along(next, chain) }
 
@@ -140,5 +142,5 @@ pub spec fn stretches_along(chain: [Piece]) -> [Range?] {
 }
 
 pub spec fn is_placed_along(at: Int, next: Int, chain: [Piece], step: Int) -> Bool {
-  is_placed(at, next, stretches_along(chain), step)
+  is_placed(at, next, shared_ranges_along(chain), step)
 }

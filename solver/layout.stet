@@ -4,12 +4,12 @@ part proofs/portions
 import ../rules {
   are_joins_placed, are_on_step, cost_of, could_meet_at, cuts_of, handovers_of,
   has_no_needless_miss, is_midway_or_on_step, is_multiple, is_salvage, join_of, joins_of, score_of,
-  shared_before, stretches_of,
+  shared_ranges_of,
 }
 import ../spancover { Handover, Pick, Range }
 import ./joins {
   is_bound, is_rising, join_before, joins_stay_in_order, moves_only_to_a_multiple, position_of_join,
-  shared_along, stays_in_its_stretch, stretches_along, takes_a_free_multiple,
+  shared_along, stays_in_its_stretch, shared_ranges_along, takes_a_free_multiple,
   whole_steps_need_no_yielding,
 }
 import ./pieces { Piece }
@@ -53,12 +53,9 @@ pub fn lay_out(chain: [Piece], problem: Problem, step: Int) -> Layout {
       every join in joins_of(picks[..min(next, chain.size)], spans) { is_multiple(join.at, step) }
     }
 
-    prove joins_of(picks[..next + 1], spans)
-      == joins_of(picks[..next], spans) + join_of(picks[next - 1], picks[next], spans)
-
     midway = join_before(next, chain) else continue
     join = Handover { ..midway, at: picks[next].portion.start }
-    prove join_of(picks[next - 1], picks[next], spans) == [join]
+    prove join_of(picks[next - 1], picks[next], spans) == join
     proof moves_only_to_a_multiple(join, next, chain, step)
     proof if are_on_step(spans, step) {
       whole_steps_need_no_yielding(join.at, next, chain, problem, step)

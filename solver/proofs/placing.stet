@@ -17,14 +17,14 @@ pub proof fn stays_in_its_stretch(at: Int, next: Int, chain: [Piece], step: Int)
 // A join can only reach its neighbor by way of a multiple that both are nearest to, and just one of
 // them wins that.
 proof fn first_positions_are_in_order(next: Int, chain: [Piece], step: Int) {
-  spec stretches = stretches_along(chain)
+  spec ranges = shared_ranges_along(chain)
 
   require is_rising(chain)
 
   claim every first: Int {
     every second: Int {
-      if is_first_position(first, next, stretches, step)
-          and is_first_position(second, next + 1, stretches, step) {
+      if is_first_position(first, next, ranges, step)
+          and is_first_position(second, next + 1, ranges, step) {
         first < second
       }
     }
@@ -38,11 +38,11 @@ pub proof fn joins_stay_in_order(first: Int, second: Int, next: Int, chain: [Pie
   require is_placed_along(first, next, chain, step), is_placed_along(second, next + 1, chain, step)
   claim first < second
 
-  stretches = stretches_along(chain)
+  ranges = shared_ranges_along(chain)
   first_positions_are_in_order(next, chain, step)
-  if wins_second_choice(second, next + 1, stretches, step) {
+  if wins_second_choice(second, next + 1, ranges, step) {
     later = shared_along(next + 1, chain) else return
-    prove is_first_position(middle_of(later), next + 1, stretches, step)
+    prove is_first_position(middle_of(later), next + 1, ranges, step)
   }
 }
 
@@ -82,8 +82,8 @@ pub proof fn takes_a_free_multiple(
 
   if is_multiple(at, step) { return }
   shared = shared_along(next, chain) else return
-  stretches = stretches_along(chain)
-  prove at == middle_of(shared) and wins_no_first_choice(next, stretches, step)
+  ranges = shared_ranges_along(chain)
+  prove at == middle_of(shared) and wins_no_first_choice(next, ranges, step)
   choice = choice_toward(free, shared, step)
   if shared_along(next - 1, chain) is some(earlier) {
     joins_stay_in_order(room.start, at, next - 1, chain, step)
@@ -91,15 +91,15 @@ pub proof fn takes_a_free_multiple(
     prove room.start < choice and middle_of(earlier) < choice
     stays_with_what_it_wins(choice, room.start, next - 1, chain, step)
     prove every before: Int {
-      if is_first_position(before, next - 1, stretches, step) { before < choice }
+      if is_first_position(before, next - 1, ranges, step) { before < choice }
     }
 
-    prove if is_first_choice(choice, next - 1, stretches, step) {
-      outranks(next, next - 1, choice, stretches)
+    prove if is_first_choice(choice, next - 1, ranges, step) {
+      outranks(next, next - 1, choice, ranges)
     }
 
-    prove if is_second_choice(choice, next - 1, stretches, step) {
-      outranks(next, next - 1, choice, stretches)
+    prove if is_second_choice(choice, next - 1, ranges, step) {
+      outranks(next, next - 1, choice, ranges)
     }
   }
 
@@ -109,20 +109,20 @@ pub proof fn takes_a_free_multiple(
     prove choice < room.end and choice < middle_of(later)
     stays_with_what_it_wins(choice, room.end, next + 1, chain, step)
     prove every after: Int {
-      if is_first_position(after, next + 1, stretches, step) { choice < after }
+      if is_first_position(after, next + 1, ranges, step) { choice < after }
     }
 
-    prove if is_first_choice(choice, next + 1, stretches, step) {
-      outranks(next, next + 1, choice, stretches)
+    prove if is_first_choice(choice, next + 1, ranges, step) {
+      outranks(next, next + 1, choice, ranges)
     }
 
-    prove if is_second_choice(choice, next + 1, stretches, step) {
-      outranks(next, next + 1, choice, stretches)
+    prove if is_second_choice(choice, next + 1, ranges, step) {
+      outranks(next, next + 1, choice, ranges)
     }
   }
 
   // Neither neighbor is in the way, so the join wins its choice, and can't be in the middle.
-  prove wins_second_choice(choice, next, stretches, step)
+  prove wins_second_choice(choice, next, ranges, step)
 }
 
 // The first multiple on the way from the middle to `multiple`.
@@ -139,12 +139,12 @@ spec fn choice_toward(multiple: Int, shared: Range, step: Int) -> Int {
 }
 
 proof fn stays_with_what_it_wins(choice: Int, at: Int, next: Int, chain: [Piece], step: Int) {
-  spec stretches = stretches_along(chain)
+  spec ranges = shared_ranges_along(chain)
 
   require is_placed_along(at, next, chain, step), at != choice
 
-  claim not wins_first_choice(choice, next, stretches, step)
-  claim not wins_second_choice(choice, next, stretches, step)
+  claim not wins_first_choice(choice, next, ranges, step)
+  claim not wins_second_choice(choice, next, ranges, step)
 }
 
 pub proof fn moves_only_to_a_multiple(join: Handover, next: Int, chain: [Piece], step: Int) {
@@ -171,7 +171,7 @@ pub proof fn whole_steps_need_no_yielding(
   nearest = nearest_when_whole(shared, step)
   if shared_along(next - 1, chain) is some(before) { a_step_apart(before, shared, step) }
   if shared_along(next + 1, chain) is some(after) { a_step_apart(shared, after, step) }
-  prove wins_first_choice(nearest, next, stretches_along(chain), step)
+  prove wins_first_choice(nearest, next, shared_ranges_along(chain), step)
 }
 
 spec fn is_whole(shared: Range, step: Int) -> Bool {

@@ -44,11 +44,11 @@ proof fn picks_are_a_salvage(picks: [Pick], chain: [Piece], problem: Problem, st
     }
   }
 
-  prove every next in 0..chain.size + 1 {
-    shared_before(next, picks, spans) == shared_along(next, chain)
+  prove every next in 1..chain.size {
+    join_of(picks[next - 1], picks[next], spans)?.shared == shared_along(next, chain)
   }
 
-  prove stretches_of(picks, spans) == stretches_along(chain)
+  prove shared_ranges_of(picks, spans) == shared_ranges_along(chain)
 }
 
 proof fn picks_miss_no_free_multiple(picks: [Pick], chain: [Piece], problem: Problem, step: Int) {
