@@ -67,9 +67,7 @@ pub spec fn is_first_position(at: Int, join: Int, ranges: [Range?], step: Int) -
 }
 
 pub spec fn wins_first_choice(at: Int, join: Int, ranges: [Range?], step: Int) -> Bool {
-  is_first_choice(at, join, ranges, step)
-    and (if is_first_choice(at, join - 1, ranges, step) { outranks(join, join - 1, at, ranges) })
-    and if is_first_choice(at, join + 1, ranges, step) { outranks(join, join + 1, at, ranges) }
+  wins(at, join, ranges, chooser => is_first_choice(at, chooser, ranges, step))
 }
 
 pub spec fn wins_no_first_choice(join: Int, ranges: [Range?], step: Int) -> Bool {
@@ -81,9 +79,7 @@ pub spec fn is_first_choice(at: Int, join: Int, ranges: [Range?], step: Int) -> 
 }
 
 pub spec fn wins_second_choice(at: Int, join: Int, ranges: [Range?], step: Int) -> Bool {
-  is_second_choice(at, join, ranges, step)
-    and (if is_second_choice(at, join - 1, ranges, step) { outranks(join, join - 1, at, ranges) })
-    and if is_second_choice(at, join + 1, ranges, step) { outranks(join, join + 1, at, ranges) }
+  wins(at, join, ranges, chooser => is_second_choice(at, chooser, ranges, step))
 }
 
 // The join lost its nearest multiple, and the opposite one lies strictly between its neighbors.
@@ -97,6 +93,13 @@ pub spec fn is_second_choice(at: Int, join: Int, ranges: [Range?], step: Int) ->
     and every after: Int {
       if is_first_position(after, join + 1, ranges, step) { at < after }
     }
+}
+
+// The join has chosen `at`, and outranks each neighbor that has too.
+pub spec fn wins(at: Int, join: Int, ranges: [Range?], has_chosen: fn(Int) -> Bool) -> Bool {
+  has_chosen(join)
+    and (if has_chosen(join - 1) { outranks(join, join - 1, at, ranges) })
+    and if has_chosen(join + 1) { outranks(join, join + 1, at, ranges) }
 }
 
 // The join's middle is nearer to `at` than its rival's, or it's the later of two equally near.
