@@ -146,18 +146,7 @@ export fn solve(
   }
 
   claim if succeeds and result is :covered(cover) {
-    rules.are_joins_placed(cover.picks, spans, step)
-      and every join in cover.handovers { rules.is_midway_or_on_step(join, step) }
-  }
-
-  // No handover is left off the step if it alone could be moved onto it.
-  claim if succeeds and result is :covered(cover) {
-    rules.has_no_needless_miss(cover.picks, spans, step)
-  }
-
-  // Spans that start and end on whole steps are joined on whole steps.
-  claim if succeeds and result is :covered(cover) and rules.are_on_step(spans, step) {
-    every join in cover.handovers { rules.is_multiple(join.at, step) }
+    rules.follows_step(cover.picks, cover.handovers, spans, step)
   }
 
   claim if succeeds and result is :covered(cover) {
@@ -236,16 +225,7 @@ export fn salvage(
   claim if succeeds { rules.are_the_gaps(result.gaps, spans, target) }
   claim if succeeds { rules.is_increasing(result.irreplaceable) }
   claim if succeeds {
-    rules.are_joins_placed(result.picks, spans, step)
-      and every join in result.handovers + result.cuts { rules.is_midway_or_on_step(join, step) }
-  }
-
-  // No join is left off the step if it alone could be moved onto it.
-  claim if succeeds { rules.has_no_needless_miss(result.picks, spans, step) }
-
-  // Spans that start and end on whole steps are joined on whole steps.
-  claim if succeeds and rules.are_on_step(spans, step) {
-    every join in result.handovers + result.cuts { rules.is_multiple(join.at, step) }
+    rules.follows_step(result.picks, result.handovers + result.cuts, spans, step)
   }
 
   // Nothing that was recorded is lost, and nothing is assigned twice.
@@ -273,13 +253,7 @@ fn best_salvage(problem: Problem, obstacles: [Obstacle], goal: Goal, step: Int) 
   claim rules.is_best_salvage(result, spans, target, overlap, goal)
   claim rules.are_the_gaps(result.gaps, spans, target)
   claim rules.is_increasing(result.irreplaceable)
-  claim rules.are_joins_placed(result.picks, spans, step)
-  claim rules.has_no_needless_miss(result.picks, spans, step)
-  claim every join in rules.joins_of(result.picks, spans) { rules.is_midway_or_on_step(join, step) }
-  claim if rules.are_on_step(spans, step) {
-    every join in rules.joins_of(result.picks, spans) { rules.is_multiple(join.at, step) }
-  }
-
+  claim rules.follows_step(result.picks, rules.joins_of(result.picks, spans), spans, step)
   claim if obstacles.is_empty() {
     result.cuts.is_empty() and result.gaps.is_empty() and every index: Size {
       result.irreplaceable.has(index) == rules.is_irreplaceable(index, spans, target, overlap)

@@ -1,6 +1,17 @@
 // Where a step puts each join, and what it leaves alone.
 part of rules
 
+// All that the step promises of an answer with these picks and joins.
+pub spec fn follows_step(picks: [Pick], joins: [Handover], spans: [Span], step: Int) -> Bool {
+  are_joins_placed(picks, spans, step)
+    and has_no_needless_miss(picks, spans, step)
+    and (every join in joins { is_midway_or_on_step(join, step) })
+    // Spans that start and end on multiples are joined on multiples.
+    and if are_on_step(spans, step) {
+      every join in joins { is_multiple(join.at, step) }
+    }
+}
+
 // A step of 1 moves no join, and any other moves one only to a multiple.
 pub spec fn is_midway_or_on_step(join: Handover, step: Int) -> Bool {
   join.at == middle_of(join.shared) or (step > 1 and is_multiple(join.at, step))

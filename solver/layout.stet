@@ -2,7 +2,7 @@
 part proofs/portions
 
 import ../rules {
-  are_joins_placed, are_on_step, cost_of, could_meet_at, cuts_of, handovers_of,
+  are_joins_placed, are_on_step, cost_of, could_meet_at, cuts_of, follows_step, handovers_of,
   has_no_needless_miss, is_midway_or_on_step, is_multiple, is_salvage, join_of, joins_of, score_of,
   shared_ranges_of,
 }
@@ -27,13 +27,7 @@ pub fn lay_out(chain: [Piece], problem: Problem, step: Int) -> Layout {
   claim is_salvage(result.picks, spans, problem.target)
   claim result.handovers == handovers_of(result.picks, spans, overlap)
   claim result.cuts == cuts_of(result.picks, spans, overlap)
-  claim every join in joins_of(result.picks, spans) { is_midway_or_on_step(join, step) }
-  claim are_joins_placed(result.picks, spans, step)
-  claim has_no_needless_miss(result.picks, spans, step)
-  claim if are_on_step(spans, step) {
-    every join in joins_of(result.picks, spans) { is_multiple(join.at, step) }
-  }
-
+  claim follows_step(result.picks, joins_of(result.picks, spans), spans, step)
   claim score_of(result.picks, spans, overlap) == chain_score(chain, overlap)
 
   picks = picks_along(chain, step)
