@@ -4,7 +4,7 @@ import ./proofs/bridging { every_cover_picks, obstacle_is_unbridged, removal_unb
 import ./proofs/stepping { same_spans_join_alike }
 import ./rules {
   are_same_joins, have_same_spans, has_some, is_bridged, is_cover, is_obstacle, is_short_handover,
-  is_valid_input,
+  is_valid_input, is_valid_problem,
 }
 import ./spancover {
   Goal, Obstacle, Outcome, Pick, Range, Salvaged, ShortHandover, Span, salvage, solve,
@@ -19,7 +19,7 @@ pub fn solve_with_and_without(
   goal: Goal,
 ) -> (Outcome, Outcome) {
   require index < spans.size
-  claim succeeds == is_valid_input(spans, target, overlap)
+  claim succeeds == is_valid_problem(spans, target, overlap)
   claim if succeeds and result.0 is :covered(cover) {
     cover.irreplaceable.has(index) == (result.1 is :blocked(_))
   }
@@ -50,7 +50,7 @@ pub fn solve_and_salvage(
   goal: Goal,
   step: Int,
 ) -> (Outcome, Salvaged) {
-  claim succeeds == (is_valid_input(spans, target, overlap) and step >= 1)
+  claim succeeds == is_valid_input(spans, target, overlap, step)
   claim if succeeds and result.0 is :covered(cover) {
     result.1 == Salvaged {
       picks: cover.picks,
@@ -73,7 +73,7 @@ pub fn salvage_with_and_without_step(
   goal: Goal,
   step: Int,
 ) -> (Salvaged, Salvaged) {
-  claim succeeds == (is_valid_input(spans, target, overlap) and step >= 1)
+  claim succeeds == is_valid_input(spans, target, overlap, step)
   claim if succeeds {
     (stepped, plain) = result
     have_same_spans(stepped.picks, plain.picks)
@@ -98,7 +98,7 @@ pub fn solve_with_and_without_step(
   goal: Goal,
   step: Int,
 ) -> (Outcome, Outcome) {
-  claim succeeds == (is_valid_input(spans, target, overlap) and step >= 1)
+  claim succeeds == is_valid_input(spans, target, overlap, step)
   claim if succeeds and result.1 is :blocked(_) { result.0 == result.1 }
   claim if succeeds and result.1 is :covered(plain) {
     result.0 is :covered(stepped)
@@ -120,7 +120,7 @@ pub fn solve_before_and_after_adding(
   goal: Goal,
 ) -> (Outcome, Outcome) {
   claim succeeds
-    == (is_valid_input(spans, target, overlap) and is_valid_input(added, target, overlap))
+    == (is_valid_problem(spans, target, overlap) and is_valid_problem(added, target, overlap))
 
   // If they've mended all that they were told of, nothing else blocks them.
   claim if succeeds and result.0 is :blocked(found) {

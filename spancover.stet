@@ -12,6 +12,7 @@ import ./proofs/bridging { cover_is_bridged, obstacle_is_unbridged }
 import ./proofs/salvaging { cover_is_a_salvage, salvage_is_a_cover, salvage_loses_nothing }
 import ./rules
 import ./solver/cores { find_cores }
+import ./solver/input { check_input }
 import ./solver/irreplaceable { find_irreplaceable }
 import ./solver/layout { Layout, lay_out, total_cost }
 import ./solver/obstacles { find_obstacles, gaps_among }
@@ -135,7 +136,7 @@ export fn solve(
 ) -> Outcome fails InvalidInput {
   claim never panics
   claim terminates
-  claim succeeds == (rules.is_valid_input(spans, target, overlap) and step >= 1)
+  claim succeeds == rules.is_valid_input(spans, target, overlap, step)
   claim if fails InvalidInput(refusal) { rules.is_fault_of(refusal, spans, target, overlap, step) }
   claim if succeeds {
     (result is :covered(_)) == rules.is_bridged(spans, target, overlap)
@@ -179,7 +180,7 @@ export fn solve(
     }
   }
 
-  if step < 1 { fail :non_positive_step }
+  check_input(spans, target, overlap, step)
   problem = Problem(spans, target, overlap)
   obstacles = find_obstacles(problem)
   if not obstacles.is_empty() {
@@ -219,7 +220,7 @@ export fn salvage(
 ) -> Salvaged fails InvalidInput {
   claim never panics
   claim terminates
-  claim succeeds == (rules.is_valid_input(spans, target, overlap) and step >= 1)
+  claim succeeds == rules.is_valid_input(spans, target, overlap, step)
   claim if fails InvalidInput(refusal) { rules.is_fault_of(refusal, spans, target, overlap, step) }
   claim if succeeds { rules.is_best_salvage(result, spans, target, overlap, goal) }
   claim if succeeds { rules.are_the_gaps(result.gaps, spans, target) }
@@ -235,7 +236,7 @@ export fn salvage(
     }
   }
 
-  if step < 1 { fail :non_positive_step }
+  check_input(spans, target, overlap, step)
   problem = Problem(spans, target, overlap)
   salvaged = best_salvage(problem, find_obstacles(problem), goal, step)
   proof salvage_loses_nothing(salvaged.picks, spans, target)

@@ -1,7 +1,12 @@
 // Which input the calls accept, and what a refusal means.
 part of rules
 
-pub spec fn is_valid_input(spans: [Span], target: Range, overlap: Int) -> Bool {
+pub spec fn is_valid_input(spans: [Span], target: Range, overlap: Int, step: Int) -> Bool {
+  is_valid_problem(spans, target, overlap) and step >= 1
+}
+
+// The input is valid apart from its step, which plays no part in choosing spans.
+pub spec fn is_valid_problem(spans: [Span], target: Range, overlap: Int) -> Bool {
   target.start <= target.end
     and overlap >= 0
     and every span in spans { span.start <= span.end and span.cost >= 0 }
