@@ -151,33 +151,16 @@ export fn solve(
   }
 
   claim if succeeds and result is :covered(cover) {
-    every index: Size {
+    rules.is_increasing(cover.irreplaceable) and every index: Size {
       cover.irreplaceable.has(index) == rules.is_irreplaceable(index, spans, target, overlap)
     }
   }
 
-  // It's blocked only if no cover exists. Each obstacle is real, and none is left out.
+  // It's blocked only if no cover exists, and then it says all that's in the way.
   claim if succeeds and result is :blocked(found) {
     not found.is_empty()
       and (every picks: List<Pick> { not rules.is_cover(picks, spans, target, overlap) })
-      and (every obstacle in found { rules.is_obstacle(obstacle, spans, target, overlap) })
-      and rules.has_every_short_handover(found, spans, target, overlap)
-      and every at in target.start..target.end {
-        rules.is_in_a_span(at, spans) or rules.is_in_a_gap(at, found)
-      }
-  }
-
-  // Nothing else stands in the way, so proved.stet can show that mending these is enough.
-  claim if succeeds and result is :blocked(found) {
-    rules.is_bridged_apart_from(found, spans, target, overlap)
-  }
-
-  // Each list is in order, with no repeats.
-  claim if succeeds {
-    match result {
-      :covered(cover) => rules.is_increasing(cover.irreplaceable)
-      :blocked(found) => rules.is_left_to_right(found)
-    }
+      and rules.are_the_obstacles(found, spans, target, overlap)
   }
 
   check_input(spans, target, overlap, step)

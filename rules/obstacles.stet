@@ -75,6 +75,7 @@ pub spec fn has_short_handover_at(shared: Range, obstacles: [Obstacle]) -> Bool 
   }
 }
 
+// Nothing else stands in the way, so proved.stet can show that mending these is enough.
 pub spec fn is_bridged_apart_from(
   obstacles: [Obstacle],
   spans: [Span],
