@@ -275,7 +275,7 @@ yours, since it doesn't use a package's claims for those.
 ## What's only tested
 - Which spans are irreplaceable in a salvage that has cuts or gaps. tests/salvage_model.tests
   removes each span in turn, and sees whether a position is lost or more cuts are needed.
-- That the claims' terms mean what the spec does. tests/model.tests, tests/salvage_model.tests
+- That the claims' terms mean what the spec does. tests/solve_model.tests, tests/salvage_model.tests
   and tests/step_model.tests compare the answers with slow models that use none of them.
 - The default goal and step, the messages, and that a bad step is refused before any other fault.
 - The code that copies values to and from another language. The scripts in test/ make both calls

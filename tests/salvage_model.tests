@@ -2,8 +2,7 @@
 // target one position at a time, and tries giving each to every span that has it.
 import random
 import spancover { Cover, Goal, Handover, Range, Salvaged, Span, salvage, solve }
-
-data Puzzle { spans: List<Span>, target: Range, overlap: Int }
+import ./puzzles { Puzzle, has_position, length, positions, shared_by, small_puzzles }
 
 data Score { cuts: Int, cost: Int, count: Int }
 
@@ -16,16 +15,6 @@ fn Score.rank(self, goal: Goal) -> (Int, Int, Int) {
 
 // A way to assign the positions so far. The last of them went to `span`, or was in a gap.
 data Way { span: Int?, score: Score }
-
-fn has_position(span: Span, position: Int) -> Bool { span.start <= position < span.end }
-
-fn shared_by(a: Span, b: Span) -> Range {
-  Range { start: max(a.start, b.start), end: min(a.end, b.end) }
-}
-
-fn length(range: Range) -> Int { range.end - range.start }
-
-fn positions(range: Range) -> List<Int> { List.filled_by(length(range), i => range.start + i) }
 
 fn Puzzle.recorded(self) -> List<Int> {
   positions(@target).filter(at => @spans.any(span => has_position(span, at)))
@@ -137,21 +126,7 @@ fn Puzzle.check(self) {
 }
 
 test "it agrees with the model on every three spans in a small world" {
-  var all_spans = List<Span>()
-  for start in -1..=4 {
-    for end in start..=5 {
-      all_spans.push(Span { start, end, cost: (end - start).pow(2) / 4 })
-    }
-  }
-
-  overlap = each(0..=3)
-  for a in all_spans {
-    for b in all_spans {
-      for c in all_spans {
-        Puzzle { spans: [a, b, c], target: Range { start: 0, end: 4 }, overlap }.check()
-      }
-    }
-  }
+  for puzzle in small_puzzles(each(0..=3)) { puzzle.check() }
 }
 
 // Spreads the spans along the target. They're about as long as the overlap, so that short handovers

@@ -2,8 +2,7 @@
 // which the other two models check, and moves each join by looking at one position at a time.
 import random
 import spancover { Cover, Goal, Handover, Range, Salvaged, Span, salvage, solve }
-
-data Puzzle { spans: List<Span>, target: Range, overlap: Int, step: Int }
+import ./puzzles { Puzzle }
 
 // The multiples from `low` to `high`, nearest to `at` first. Of two that tie, the earlier is first.
 fn multiples_near(at: Int, low: Int, high: Int, step: Int) -> List<Int> {

@@ -1,20 +1,8 @@
-// Compares the package with a slow model that's written from the spec's words. The model tries
+// Compares `solve` with a slow model that's written from the spec's words. The model tries
 // every sequence of spans, in any order, and looks at the target one position at a time.
 import random
 import spancover { Cover, Goal, Obstacle, Range, Span, solve }
-
-data Puzzle { spans: List<Span>, target: Range, overlap: Int }
-
-fn has_position(span: Span, position: Int) -> Bool { span.start <= position < span.end }
-
-// This runs backward if the two spans don't meet.
-fn shared_by(a: Span, b: Span) -> Range {
-  Range { start: max(a.start, b.start), end: min(a.end, b.end) }
-}
-
-fn length(range: Range) -> Int { range.end - range.start }
-
-fn positions(range: Range) -> List<Int> { List.filled_by(length(range), i => range.start + i) }
+import ./puzzles { Puzzle, has_position, length, positions, shared_by, small_puzzles }
 
 // Returns every cover that begins with the spans in `chosen`, apart from those that go on after
 // they've covered the target.
@@ -155,21 +143,7 @@ fn Puzzle.check(self) {
 }
 
 test "it agrees with the model on every three spans in a small world" {
-  var all_spans = List<Span>()
-  for start in -1..=4 {
-    for end in start..=5 {
-      all_spans.push(Span { start, end, cost: (end - start).pow(2) / 4 })
-    }
-  }
-
-  overlap = each(0..=4)
-  for a in all_spans {
-    for b in all_spans {
-      for c in all_spans {
-        Puzzle { spans: [a, b, c], target: Range { start: 0, end: 4 }, overlap }.check()
-      }
-    }
-  }
+  for puzzle in small_puzzles(each(0..=4)) { puzzle.check() }
 }
 
 // Spreads the spans along the target, since spans placed anywhere would seldom make a long chain.
