@@ -1,33 +1,49 @@
 // Runs a million spans through the package, in the shapes that strain it most.
 import random
-import spancover { Outcome, Range, Span }
+import spancover { InvalidInput, Outcome, Range, Salvaged, Span, salvage, solve }
 
 const count = 1_000_000
 const target = Range { start: 0, end: 10 * count }
 
 data WrongAnswer { shape: Text }
 
-fn shuffled(span_at: fn(Int) -> Span) -> List<Span> {
+// Shuffles the shape's spans, times a call on them, and fails unless its answer is right.
+fn check<Answer>(
+  shape: Str,
+  span_at: fn(Int) -> Span,
+  call: fn([Span]) -> Answer fails InvalidInput,
+  is_right: fn(Answer) -> Bool,
+) {
   var spans = List.filled_by(count, i => span_at(i)), rng = random.new(1)
   rng.shuffle(edit spans)
-  spans
+
+  started = Clock.monotonic()
+  answer = call(spans)
+  Console.print("{shape}: {(Clock.monotonic() - started).ms()} ms")
+  if not is_right(answer) { fail WrongAnswer { shape } }
 }
 
-fn check(
+fn check_solve(
   shape: Str,
   overlap: Int,
   span_at: fn(Int) -> Span,
   is_right: fn(Outcome) -> Bool,
   step: Int = 1,
 ) {
-  spans = shuffled(span_at)
-  started = Clock.monotonic()
-  outcome = spancover.solve(spans, target, overlap, step: step)
-  Console.print("{shape}: {(Clock.monotonic() - started).ms()} ms")
-  if not is_right(outcome) { fail WrongAnswer { shape } }
+  check(shape, span_at, spans => solve(spans, target, overlap, step: step), is_right)
 }
 
 data Totals { picks: Int, cuts: Int, gaps: Int, cost: i128, irreplaceable: Int }
+
+fn totals_of(answer: Salvaged) -> Totals {
+  Totals {
+    picks: answer.picks.size,
+    cuts: answer.cuts.size,
+    gaps: answer.gaps.size,
+    cost: answer.cost,
+    irreplaceable: answer.irreplaceable.size,
+  }
+}
 
 fn check_salvage(
   shape: Str,
@@ -36,21 +52,14 @@ fn check_salvage(
   expected: Totals,
   step: Int = 1,
 ) {
-  spans = shuffled(span_at)
-  started = Clock.monotonic()
-  answer = spancover.salvage(spans, target, overlap, step: step)
-  Console.print("salvage, {shape}: {(Clock.monotonic() - started).ms()} ms")
-
-  totals = Totals {
-    picks: answer.picks.size,
-    cuts: answer.cuts.size,
-    gaps: answer.gaps.size,
-    cost: answer.cost,
-    irreplaceable: answer.irreplaceable.size,
-  }
-
-  is_on_step = answer.cuts.all(cut => cut.at % step == 0)
-  if totals != expected or not is_on_step { fail WrongAnswer { shape } }
+  check(
+    "salvage, {shape}",
+    span_at,
+    spans => salvage(spans, target, overlap, step: step),
+    answer => {
+      totals_of(answer) == expected and answer.cuts.all(cut => cut.at % step == 0)
+    },
+  )
 }
 
 // Each of these shares 2 with the next.
@@ -90,36 +99,36 @@ fn dead_end_after_cut(i: Int) -> Span {
 }
 
 fn main() {
-  check("every span is needed", 2, link, outcome => {
+  check_solve("every span is needed", 2, link, outcome => {
     :covered(cover) = outcome else return false
     cover.cost == 3 * count and cover.picks.size == count and cover.irreplaceable.size == count
   })
 
-  check("every handover is short", 3, link, outcome => {
+  check_solve("every handover is short", 3, link, outcome => {
     outcome is :blocked(obstacles) and obstacles.size == count - 1
   })
 
-  check("all the spans overlap", 20, half, outcome => {
+  check_solve("all the spans overlap", 20, half, outcome => {
     :covered(cover) = outcome else return false
     cover.cost == count + 3 + 1 and cover.picks.size == 3 and cover.irreplaceable.size == 2
   })
 
-  check("all but one span falls short", 2, dead_end, outcome => {
+  check_solve("all but one span falls short", 2, dead_end, outcome => {
     :covered(cover) = outcome else return false
     cover.cost == count and cover.picks.size == 1 and cover.irreplaceable.size == 1
   })
 
-  check("a step moves every handover", 2, link, outcome => {
+  check_solve("a step moves every handover", 2, link, outcome => {
     :covered(cover) = outcome else return false
     cover.picks.size == count and cover.handovers.all(handover => handover.at % 4 == 0)
   }, step: 4)
 
-  check("all the handovers crowd around two multiples", 5 * count, half, outcome => {
+  check_solve("all the handovers crowd around two multiples", 5 * count, half, outcome => {
     :covered(cover) = outcome else return false
     cover.picks.size == count and cover.handovers.count(join => join.at % (4 * count) == 0) == 2
   }, step: 4 * count)
 
-  check("every other handover takes its second choice", 20, twin, outcome => {
+  check_solve("every other handover takes its second choice", 20, twin, outcome => {
     :covered(cover) = outcome else return false
     cover.picks.size == count - 2 and cover.handovers.all(handover => handover.at % 10 == 0)
   }, step: 10)
