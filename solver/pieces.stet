@@ -50,7 +50,6 @@ pub spec fn has_no_span_twice(pieces: [Piece]) -> Bool {
 pub spec fn are_pieces_of(pieces: [Piece], spans: [Span], target: Range) -> Bool {
   has_no_span_twice(pieces)
     and (every piece in pieces { is_piece_of(piece, spans, target) })
-    and spans.size <= 1 << 56
     and every index, span in spans {
       if has_some(span, target) { pieces.has(piece_of(span, index, target)) }
     }
