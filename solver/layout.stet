@@ -9,7 +9,7 @@ import ../rules {
 import ../spancover { Handover, Pick, Range }
 import ./joins {
   is_bound, is_rising, join_before, joins_stay_in_order, moves_only_to_a_multiple, position_of_join,
-  shared_along, stays_in_its_stretch, shared_ranges_along, takes_a_free_multiple,
+  shared_along, shared_ranges_along, stays_in_its_stretch, takes_a_free_multiple,
   whole_steps_need_no_yielding,
 }
 import ./pieces { Piece }

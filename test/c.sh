@@ -7,5 +7,5 @@ out=$(mktemp -d)
 trap 'rm -rf "$out"' EXIT
 
 stet build spancover.stet --lib c -o "$out"
-cc -iquote "$out" tests/hosts/solve.c "$out/libspancover.a" -pthread -o "$out/solve"
-"$out/solve"
+cc -iquote "$out" tests/hosts/calls.c "$out/libspancover.a" -pthread -o "$out/calls"
+"$out/calls"

@@ -7,6 +7,6 @@ out=$(mktemp -d)
 trap 'rm -rf "$out"' EXIT
 
 stet build spancover.stet --lib go -o "$out/package"
-cp tests/hosts/solve_test.go "$out/package"
+cp tests/hosts/calls_test.go "$out/package"
 cd "$out/package"
 GOCACHE="$out/cache" GOPROXY=off GOTOOLCHAIN=local go test -vet=off

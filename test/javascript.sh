@@ -8,6 +8,6 @@ trap 'rm -rf "$out"' EXIT
 
 for kind in js wasm; do
   stet build spancover.stet --lib "$kind" -o "$out/$kind"
-  cp tests/hosts/solve.mjs "$out/$kind"
-  node "$out/$kind/solve.mjs"
+  cp tests/hosts/calls.mjs "$out/$kind"
+  node "$out/$kind/calls.mjs"
 done

@@ -8,4 +8,4 @@ trap 'rm -rf "$out"' EXIT
 
 stet build spancover.stet --lib python -o "$out/wheel"
 python3 -m zipfile -e "$out"/wheel/*.whl "$out/installed"
-PYTHONPATH="$out/installed" python3 -B tests/hosts/solve.py
+PYTHONPATH="$out/installed" python3 -B tests/hosts/calls.py

@@ -8,6 +8,6 @@ trap 'rm -rf "$out"' EXIT
 
 stet build spancover.stet --lib rust -o "$out"
 mkdir "$out/tests"
-cp tests/hosts/solve.rs "$out/tests"
+cp tests/hosts/calls.rs "$out/tests"
 cd "$out"
-cargo test --offline --quiet --test solve
+cargo test --offline --quiet --test calls

@@ -1,5 +1,5 @@
-// Compares `salvage` with a slow model that's written from the ticket's words. The model walks the
-// target one position at a time, and tries giving each to every span that has it.
+// Compares `salvage` with a slow model that's written from the rules in README.md. The model walks
+// the target one position at a time, and tries giving each to every span that has it.
 import random
 import spancover { Cover, Goal, Handover, Range, Salvaged, Span, salvage, solve }
 import ./puzzles { Puzzle, has_position, length, positions, shared_by, small_puzzles }

@@ -49,7 +49,7 @@ fn fallback_of(join: Handover, joins: [Handover], step: Int) -> Int? {
   if keeps_its_order { multiple } else { none }
 }
 
-// Where NOTES.md sends it, which allows for its spans and for the other joins.
+// Where README.md sends it, which allows for its spans and for the other joins.
 fn settled(join: Handover, joins: [Handover], step: Int) -> Int {
   won_by(join, joins, other => fallback_of(other, joins, step)) else first_place(join, joins, step)
 }

@@ -168,18 +168,18 @@ pub proof fn whole_steps_need_no_yielding(
   claim is_multiple(at, step)
 
   shared = shared_along(next, chain) else return
-  nearest = nearest_when_whole(shared, step)
+  nearest = nearest_between_multiples(shared, step)
   if shared_along(next - 1, chain) is some(before) { a_step_apart(before, shared, step) }
   if shared_along(next + 1, chain) is some(after) { a_step_apart(shared, after, step) }
   prove wins_first_choice(nearest, next, shared_ranges_along(chain), step)
 }
 
-spec fn is_whole(shared: Range, step: Int) -> Bool {
+spec fn is_bounded_by_multiples(shared: Range, step: Int) -> Bool {
   shared.start <= shared.end and is_multiple(shared.start, step) and is_multiple(shared.end, step)
 }
 
-spec fn nearest_when_whole(shared: Range, step: Int) -> Int {
-  require is_whole(shared, step)
+spec fn nearest_between_multiples(shared: Range, step: Int) -> Int {
+  require is_bounded_by_multiples(shared, step)
   claim is_nearest_multiple(result, shared, step)
   claim -step <= 2 * (result - middle_of(shared)) < step
 
@@ -189,12 +189,12 @@ spec fn nearest_when_whole(shared: Range, step: Int) -> Int {
 }
 
 proof fn a_step_apart(first: Range, second: Range, step: Int) {
-  require is_whole(first, step), is_whole(second, step)
+  require is_bounded_by_multiples(first, step), is_bounded_by_multiples(second, step)
   require first.start < second.start, first.end < second.end
   claim every at: Int {
     not (is_nearest_multiple(at, first, step) and is_nearest_multiple(at, second, step))
   }
 
   prove middle_of(second) - middle_of(first) >= step
-  prove nearest_when_whole(first, step) < nearest_when_whole(second, step)
+  prove nearest_between_multiples(first, step) < nearest_between_multiples(second, step)
 }
