@@ -85,9 +85,8 @@ fn second_choice(next: Int, chain: [Piece], step: Int) -> Int? {
   }
 
   join = try join_before(next, chain)
-  if first_choice_won(next, chain, step) is not none { return none }
-
   multiple = try opposite_multiple(join.shared, step)
+  if first_choice_won(next, chain, step) is not none { return none }
   if first_position(next - 1, chain, step) is some(before) and multiple <= before { return none }
   if first_position(next + 1, chain, step) is some(after) and after <= multiple { return none }
   multiple
@@ -110,17 +109,21 @@ fn choice_won(next: Int, chain: [Piece], choice_of: fn(Int) -> Int?) -> Int? {
   if multiple == join.at { return multiple }
 
   // The middles are in order, so only the neighbor on the multiple's side can be as near to it.
-  beside = if join.at < multiple { next + 1 } else { next - 1 }
-  rival = join_before(beside, chain) else return multiple
-  if choice_of(beside) != multiple { return multiple }
+  if join.at < multiple {
+    later = join_before(next + 1, chain) else return multiple
+    if choice_of(next + 1) == multiple and later_wins(multiple, join, later) { return none }
+  } else {
+    earlier = join_before(next - 1, chain) else return multiple
+    if choice_of(next - 1) == multiple and not later_wins(multiple, earlier, join) { return none }
+  }
 
-  own_distance = distance(join.at, multiple)
-  rival_distance = distance(rival.at, multiple)
-  wins = if own_distance == rival_distance { next > beside } else { own_distance < rival_distance }
-  if wins { multiple } else { none }
+  multiple
 }
 
-fn distance(a: Int, b: Int) -> i128 { i128(max(a, b)) - min(a, b) }
+// Of two joins that chose a multiple, the later wins unless the earlier is nearer to it.
+fn later_wins(multiple: Int, earlier: Handover, later: Handover) -> Bool {
+  i128(later.at) - multiple <= i128(multiple) - earlier.at
+}
 
 pub spec fn is_rising(chain: [Piece]) -> Bool {
   every i in 1..chain.size {
