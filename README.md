@@ -1,10 +1,24 @@
 # spancover
-Picks the cheapest or the fewest spans that cover a target, with a required overlap wherever one
-hands over to the next. It names the spans that every cover needs, and if there's no cover, it says
-what prevents one, or salvages all that there is. Use it to piece an event together from partial
-recordings, or to fill a watch from shifts that have to overlap.
+This Stet package picks the cheapest or the fewest spans that cover a target range, with a required
+overlap wherever one hands over to the next. Use it to piece an event together from partial
+recordings, or to fill a watch from shifts that have to overlap. It also names the spans that every
+cover needs. If there's no cover, it says what prevents one, or salvages all that there is.
 
-Add it to your project with `stet add DIR local/spancover`, where DIR is this folder.
+It's [proved](#whats-proved) that an answer fits together as you asked, and that no other is better
+by your goal. A few things are [only tested](#whats-only-tested), such as calls from other
+languages.
+
+## A first cover
+In an empty folder, create a program and add the package to it. Replace DIR with the path of the
+folder that holds this README.
+
+```sh
+stet new . tool empty
+stet add DIR local/spancover
+```
+
+Replace src/main.stet with this program. It has four spans to choose from, and asks for the cheapest
+cover of 0..100 in which each overlaps the next by at least 5.
 
 ```stet
 import local/spancover { Range, Span }
@@ -29,13 +43,20 @@ fn main() {
   }
 }
 ```
+
+Run it with `stet run`, and it prints:
+
 ```
 use span 0 for 0..55
 use span 1 for 55..100
 cost 9, irreplaceable [0]
 ```
-demo/main.stet is a longer example, with named recordings, a step, and a target that can't be
-covered and is salvaged instead.
+
+Spans 0 and 1 share 50..60, so one hands over to the other in the middle, at 55. Span 0 is
+irreplaceable, since no other has the start of the target.
+
+The two examples below are whole programs too, and run in the same way. For a longer one, with named
+recordings, a step and a salvage, run `stet run demo/main.stet` in this package's folder.
 
 ## Which call to use
 - Use `solve` when only a full cover will do, as with a watch that can't be left empty. If there's
@@ -55,9 +76,9 @@ covered and is salvaged instead.
   however little of it is used.
 - The step moves handovers to whole frames, as [Giving a step](#giving-a-step) shows.
 - It fails with `InvalidInput` if a span or the target ends before it starts, if a cost or the
-  overlap is negative, or if the step is below 1.
+  overlap is negative, or if the step is below 1. A cost of zero is fine.
 
-It returns `:covered(cover)`, which has:
+If there's a cover, it returns `:covered(cover)`, which has these fields:
 
 | Field | What it holds |
 |-|-|
@@ -66,7 +87,8 @@ It returns `:covered(cover)`, which has:
 | `cost` | The total, as an i128 so that it can't overflow |
 | `irreplaceable` | The spans that every cover needs, at any cost, in order of their indexes |
 
-Or it returns `:blocked(obstacles)`, from left to right. Any one of them prevents a cover:
+Otherwise it returns `:blocked(obstacles)`, which names no irreplaceable spans. The obstacles go
+from left to right, and any one of them prevents a cover:
 
 | Obstacle | What it means |
 |-|-|
@@ -93,16 +115,20 @@ the overlap, that's a *cut*: a hard join. It makes as few cuts as it can, and on
 goal decide. No overlap is required at a gap's edges, and a gap isn't a cut.
 
 ```stet
-spans = [
-  Span { start: 0, end: 50, cost: 2 },
-  Span { start: 48, end: 52, cost: 70 },
-  Span { start: 60, end: 63, cost: 1 },
-]
+import local/spancover { Range, Span }
 
-salvaged = spancover.salvage(spans, Range { start: 0, end: 100 }, 5)
-for pick in salvaged.picks { Console.print("use span {pick.span} for {pick.portion}") }
-for cut in salvaged.cuts { Console.print("cut at {cut.at}, sharing only {cut.shared}") }
-for gap in salvaged.gaps { Console.print("lost {gap}") }
+fn main() {
+  spans = [
+    Span { start: 0, end: 50, cost: 2 },
+    Span { start: 48, end: 52, cost: 70 },
+    Span { start: 60, end: 63, cost: 1 },
+  ]
+
+  salvaged = spancover.salvage(spans, Range { start: 0, end: 100 }, 5)
+  for pick in salvaged.picks { Console.print("use span {pick.span} for {pick.portion}") }
+  for cut in salvaged.cuts { Console.print("cut at {cut.at}, sharing only {cut.shared}") }
+  for gap in salvaged.gaps { Console.print("lost {gap}") }
+}
 ```
 ```
 use span 0 for 0..49
@@ -113,7 +139,7 @@ lost 52..60
 lost 63..100
 ```
 
-It returns a `Salvaged`, which has:
+It returns a `Salvaged`, which has these fields:
 
 | Field | What it holds |
 |-|-|
@@ -130,12 +156,16 @@ Film at 25 frames a second can only be switched every 40 milliseconds. Give eith
 the nearest multiple of 40. The portions on its two sides follow it.
 
 ```stet
-spans = [Span { start: 0, end: 6000, cost: 1 }, Span { start: 4040, end: 10_000, cost: 1 }]
-film = Range { start: 0, end: 10_000 }
+import local/spancover { Range, Span }
 
-for step in [1, 40] {
-  salvaged = spancover.salvage(spans, film, 1000, step: step)
-  Console.print("step {step}: {salvaged.picks.map(pick => pick.portion)}")
+fn main() {
+  spans = [Span { start: 0, end: 6000, cost: 1 }, Span { start: 4040, end: 10_000, cost: 1 }]
+  film = Range { start: 0, end: 10_000 }
+
+  for step in [1, 40] {
+    salvaged = spancover.salvage(spans, film, 1000, step: step)
+    Console.print("step {step}: {salvaged.picks.map(pick => pick.portion)}")
+  }
 }
 ```
 ```
@@ -143,25 +173,32 @@ step 1: [0..5020, 5020..10000]
 step 40: [0..5000, 5000..10000]
 ```
 
-- Multiples are counted from position 0, in both directions. Of two that are equally near, a join
-  takes the earlier, unless only the later is shared.
-- The step plays no part in choosing, so nothing else in the answer changes. The target's ends and a
-  gap's edges aren't joins, and stay where they are.
-- Two joins can't have the same multiple, since the pick between them would have no portion. The one
-  whose middle is nearer gets it, or the later of two that are equally near.
-- A join that loses its nearest multiple has a second choice: the next multiple on the other side of
-  its middle. Its spans have to share that, and it has to lie strictly between the joins on each
-  side, taken where they fall before any second choices. If two joins could move to the same second
-  choice, the nearer or else the later gets that too. With 0..54, 44..55 and 45..100, an overlap of
-  10 and a step of 5, the middles are 49 and 50, and the handovers are at 45 and 50.
+These rules settle where each join falls:
+1. A join's first choice is the multiple that's nearest to its middle, of those that its spans
+   share, or the earlier of two that are equally near. Multiples are counted from position 0, in
+   both directions, so a step of 1 leaves every join in its middle. Both ends of `shared` count, so
+   a join may land where there's no room for a crossfade on one side.
+2. Two joins can't have the same multiple, since the pick between them would have no portion. The
+   one whose middle is nearer gets it, or the later of two that are equally near.
+3. A join that loses its first choice has a second: the next multiple on the other side of its
+   middle. Its spans have to share that, and it has to lie strictly between the joins on each side,
+   taken where they fall before any second choices. Rule 2 settles second choices too. With 0..54,
+   44..55 and 45..100, an overlap of 10 and a step of 5, the middles are 49 and 50, and the
+   handovers are at 45 and 50.
+4. A join stays in its middle if it gets neither choice, or if its spans share no multiple, since
+   moving would then give one of them positions that it doesn't have.
+
+Here is what you can expect as a result:
+- The step plays no part in choosing. The picked spans, the cost, the shared stretches, which joins
+  are cuts, the gaps and the irreplaceable spans are the same as with no step. So is whether you're
+  blocked, and by what. The target's ends and a gap's edges aren't joins, and stay where they are.
 - If all your spans start and end on multiples, every join lands on one. If they don't, **a join may
-  stay in the middle**, so look for any whose `at` isn't a multiple. It stays if:
-  - its spans share no multiple, even at an end of `shared`, since one of them would get positions
-    that it doesn't have
-  - it gets neither of its two choices.
-- **A join that gets its nearest multiple never moves to make room,** even if that would put more
-  joins on the step. With 0..53, 41..60 and 42..100, an overlap of 12 and a step of 10, the
-  handovers are at 47 and 50, though 50 and 60 would do.
+  stay in the middle.** The answer doesn't list those, so look for any whose `at` isn't a multiple.
+- No join is left off the step if moving it alone to a multiple would keep every portion inside its
+  own span, and none empty.
+- **A join that gets its first choice never moves to make room,** even if that would put more joins
+  on the step. With 0..53, 41..60 and 42..100, an overlap of 12 and a step of 10, the handovers are
+  at 47 and 50, though 50 and 60 would do.
 
 ## Speed and memory
 Both calls take O(n log n) time for n spans, however long the target is, however many gaps and cuts
@@ -194,8 +231,8 @@ Build it with `stet release spancover.stet --lib python -o DIR`, or another lang
 `python`. tests/hosts/ has calls to copy.
 
 The step comes after the goal, as in Python's `solve(spans, target, 5, step=40)` or JavaScript's
-`solve(spans, target, 5, "cheapest", 40)`. C, Rust and Go have no optional arguments, so pass 1 there
-if you don't want one.
+`solve(spans, target, 5, "cheapest", 40)`. C, Rust and Go have no optional arguments, so pass 1
+there if you don't want one.
 
 In JavaScript, a position or a cost arrives as a number if it's within ±(2^53 - 1), and as a bigint
 if it isn't, so nothing is ever rounded. You can pass a bigint for any position, cost, overlap
@@ -215,12 +252,12 @@ or step, and have to beyond that range.
 Neither has been tried from Swift or Kotlin.
 
 ## What's proved
-For every input:
+These hold for every input:
 - Each call always ends and never panics.
 - It refuses just the input that's listed under [solve](#solve). The error names a fault that the
   input really has, and if that's in a span, which one.
 
-When `solve` returns a cover:
+These hold when `solve` returns a cover:
 - The portions tile the target exactly, and each lies inside its own span.
 - The spans of neighboring picks share at least the required overlap, and a handover is listed where
   their portions meet.
@@ -228,7 +265,7 @@ When `solve` returns a cover:
 - A span is called irreplaceable exactly if removing it blocks the target, so every possible cover
   picks it. Those spans are listed in order, with no repeats.
 
-When it returns `:blocked`:
+These hold when it returns `:blocked`:
 - No cover exists, and at least one obstacle is listed. Each is a real gap or short handover, as
   the table of obstacles describes them. A gap is never reported in pieces.
 - None is left out. Every position that no span has is in a listed gap, and every short handover is
@@ -238,7 +275,7 @@ When it returns `:blocked`:
 - You can't ignore any. A gap still blocks you if you add nothing in it. So does a short handover,
   if you add no span that extends past both its ends.
 
-When `salvage` returns:
+These hold when `salvage` returns:
 - Each position of the target is either in exactly one portion, whose span has it, or in one listed
   gap, which no span has any of. Portions are never empty and stay within the target. Gaps are
   whole.
@@ -249,37 +286,30 @@ When `salvage` returns:
 - Each list is in order, with no repeats.
 - If `solve` gives a cover, the picks, handovers, cost and irreplaceable spans are the very same,
   and there are no cuts and no gaps.
-- In a salvage that has cuts or gaps, which spans are irreplaceable is only tested.
 
-Of the step, in both calls:
-- A join's first choice is the multiple nearest to its middle, of those that its spans share, or the
-  earlier of two that are equally near. It ends up there unless the join beside it has the same
-  first choice and is nearer to it. If they're equally near, the later join wins.
-- A join that loses its first choice gets its second exactly as [Giving a step](#giving-a-step)
-  says. Any other join is in the middle.
-- No join is left off the step if moving it alone to a multiple would keep every portion inside its
-  own span, and none empty.
-- With a step of 1, every join is in the middle.
-- If all the spans start and end on multiples, every join is on one. Otherwise some may not be.
-- The picked spans, the cost, the shared stretches, which joins are cuts, the gaps and the
-  irreplaceable spans are the same as with no step. So is whether you're blocked, and by what.
+Both calls are also proved to follow the four rules under [Giving a step](#giving-a-step), and to do
+all that it tells you to expect.
 
-The claims are on the two calls and in proved.stet. Their terms are defined there and in rules.stet,
-and share no code with the solver. The proofs are about the Stet source, and assume that memory
-doesn't run out. They don't cover [those two slips](#two-slips-that-cost-more-than-the-call).
+The claims are on the two calls and in proved.stet. Their terms are defined there, in rules.stet and
+in rules/, and share no code with the solver. The proofs are about the Stet source, and assume that
+memory doesn't run out. They don't cover [those two slips](#two-slips-that-cost-more-than-the-call).
 
 To rely on them, put a claim such as `claim never panics` or `claim terminates` on your own function
 that calls the package. Stet refuses that call under a `must not panic` or `must terminate` line of
 yours, since it doesn't use a package's claims for those.
 
 ## What's only tested
-- Which spans are irreplaceable in a salvage that has cuts or gaps. tests/salvage_model.tests
-  removes each span in turn, and sees whether a position is lost or more cuts are needed.
-- That the claims' terms mean what the spec does. tests/solve_model.tests, tests/salvage_model.tests
-  and tests/step_model.tests compare the answers with slow models that use none of them.
-- The default goal and step, the messages, and that a bad step is refused before any other fault.
-- The code that copies values to and from another language. The scripts in test/ make both calls
-  from Python, C, Rust, Go and JavaScript, built as `js` and as `wasm`. No test calls them from
-  Swift or Kotlin.
-- The running time, which test/large.stet measures on a million spans. Memory, and the time from
+- It isn't proved which spans are irreplaceable in a salvage that has cuts or gaps. A test removes
+  each span in turn, and sees whether a position is lost or more cuts are needed.
+- No proof can show that the claims' terms mean what the spec does. So tests/solve_model.tests,
+  tests/salvage_model.tests and tests/step_model.tests compare the answers with slow models that use
+  none of those terms.
+- Examples check the default goal and step, the messages, and which of several faults is named.
+- The code that copies values to and from another language isn't proved. The scripts in test/ make
+  both calls from Python, C, Rust, Go and JavaScript, built as `js` and as `wasm`. No test calls
+  them from Swift or Kotlin.
+- The running time is measured by test/large.stet, on a million spans. Memory, and the time from
   other languages, were measured by hand.
+
+To check all this yourself, run `stet prove --thorough` and then `stet test --thorough --scripts` in
+this package's folder. That also runs the three examples on this page.
