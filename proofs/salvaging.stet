@@ -46,10 +46,7 @@ pub proof fn salvage_is_a_cover(picks: [Pick], spans: [Span], target: Range, ove
 
   prove every end in target.start + 1..target.end + 1 {
     every start in target.start..end { not is_unrecorded(start, end, spans) }
-  } by {
-    prove has_bridge(end, spans, target, overlap)
   }
 
   joins_without_gaps(picks, spans)
-  prove handovers_of(picks, spans, overlap) == joins_of(picks, spans)
 }

@@ -69,6 +69,7 @@ fn picks_along(chain: [Piece], step: Int) -> List<Pick> {
 
   var picks = List<Pick>(), before: Int? = none
   for index, piece in chain {
+    // Each piece so far has its pick.
     invariant picks.size == index and every i, pick in picks { is_pick_along(pick, i, chain, step) }
 
     after = position_of_join(index + 1, chain, step)

@@ -25,6 +25,7 @@ proof fn picks_are_a_salvage(picks: [Pick], chain: [Piece], problem: Problem, st
   claim are_joins_placed(picks, spans, step)
   claim cost_of(picks, spans) == chain.sum(piece => piece.cost)
 
+  // Each portion lies in its piece, since the joins at both its ends do.
   prove every i, pick in picks {
     chain[i].start <= pick.portion.start <= chain[i].end
       and chain[i].start <= pick.portion.end <= chain[i].end
@@ -44,6 +45,7 @@ proof fn picks_are_a_salvage(picks: [Pick], chain: [Piece], problem: Problem, st
     }
   }
 
+  // The picks meet just where their pieces do, and share the same.
   prove every next in 1..chain.size {
     join_of(picks[next - 1], picks[next], spans)?.shared == shared_along(next, chain)
   }

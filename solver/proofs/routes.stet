@@ -237,6 +237,5 @@ proof fn best_keeps_up(best: Route, picks: [Pick], routes: [Route], problem: Pro
 
   last = position_of(picks[picks.size - 1], problem)
   lead_keeps_up(picks, picks.size - 1, last, routes, problem, goal)
-  one_more_pick(picks, picks.size - 1, problem.spans, problem.overlap)
   prove routes[last].end == best.end
 }
